@@ -1,0 +1,25 @@
+# Notes
+
+## Open questions
+
+- **A value is stored twice with no read between. Is the first store dead, or the second silent?**
+  Both fit SPEC.md, but whoever removed both would lose the value. The first is called dead, and the
+  second isn't charged.
+- **A silent store is then overwritten unread.** It stays silent, and isn't also called dead.
+- **A store changes only some of its bytes,** as when a counter goes up by one. It isn't "a store
+  that changes nothing", so none of its bytes is silent. Dead bytes are counted one by one.
+- **Zeros are stored in a buffer that nothing has written or read.** That isn't silent, although
+  such a buffer reads as zeros, so that clearing a new buffer and then filling it shows as dead.
+- **A store is still unread when the run ends.** Nothing overwrote it, so it isn't dead.
+
+## Rules that must always hold
+
+1. A byte that was read before it was overwritten is never called dead.
+2. Each written byte is counted in at most one kind of waste, and only once.
+3. A write to a device register is never called wasteful.
+4. A byte that's overwritten unread is always counted, and a store that changes memory is never
+   called silent.
+5. If I leave out every byte that's called wasted, my program still reads the same values.
+6. Waste is charged to the two call paths that wrote and overwrote it, at the bytes where it
+   happened, and the pairs add up to the totals.
+7. No program, however broken, crashes the profiler or reaches memory that it didn't declare.
