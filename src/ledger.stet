@@ -1,0 +1,78 @@
+// Totals wasted bytes by the pair of writers involved, and remembers where in memory they were.
+import hint
+import ./cell { Waste, Writer }
+
+pub const page_size = 512
+pub const max_pages = 1 << 19
+pub const ram_size = page_size * max_pages
+
+// The place of a byte in RAM, where the buffers lie end to end and each one starts a page.
+pub type Position = Int where 0 <= it <= ram_size
+
+// `later` stored over `earlier`'s bytes. If they're dead it was `earlier`'s store that was wasted,
+// and if they're silent it was `later`'s.
+pub data Pair { waste: Waste, earlier: Writer, later: Writer }
+
+// One bit for each byte of a page.
+pub type PageBits = [u64; page_size / 64]
+
+// What one pair wasted in one page. A byte that's wasted twice counts twice, but has one bit.
+pub data Patch { pair: Pair, page: u32, bytes: Int = 0, affected: PageBits = [0; page_size / 64] }
+
+const recent_size = 1024
+
+pub type Ledger {
+  pub readonly patches: List<Patch> = [],
+  index: Map<(Pair, u32), Size> = Map(),
+  // A store in a loop nearly always charges the patch that it charged last, so that's tried before
+  // the index. An entry is only a guess, and is checked before it's used.
+  recent: [Size; recent_size] = [0; recent_size],
+}
+
+pub fn Ledger.new() -> Ledger { Ledger {} }
+
+pub fn Ledger.total(self, waste: Waste) -> Int {
+  @patches.sum(patch => if patch.pair.waste == waste { patch.bytes } else { 0 })
+}
+
+// Charges `count` bytes, starting at `at`, to a pair.
+pub inline fn Ledger.charge(edit self, pair: Pair, at: Position, count: Int) {
+  require 1 <= count <= 8
+
+  room = 64 - at % 64
+  if count <= room {
+    @charge_in_word(pair, at, count)
+  } else {
+    @charge_in_word(pair, at, room)
+    @charge_in_word(pair, at + room, count - room)
+  }
+}
+
+// The bytes' bits all have to lie in one word of the page's bits.
+inline fn Ledger.charge_in_word(edit self, pair: Pair, at: Position, count: Int) {
+  require 1 <= count <= 8, at % 64 + count <= 64
+
+  found = @find_patch(pair, u32(at / page_size))
+  edit patch = @patches[found]
+  patch.bytes += count
+  patch.affected[at % page_size / 64] |= ((u64(1) << count) - 1) <<% (at % 64)
+}
+
+inline fn Ledger.find_patch(edit self, pair: Pair, page: u32) -> Size {
+  slot = (Int(pair.earlier) * 61 + Int(pair.later) * 2 + Int(pair.waste)) % recent_size
+  guess = @recent[slot]
+  if @patches.get(guess) is some(patch) and patch.page == page and patch.pair == pair {
+    return guess
+  }
+
+  found = @find_or_add_patch(pair, page)
+  @recent[slot] = found
+  found
+}
+
+fn Ledger.find_or_add_patch(edit self, pair: Pair, page: u32) -> Size {
+  hint.no_inline()
+  found = @index.get_or_insert((pair, page), @patches.size)
+  if found == @patches.size { @patches.push(Patch { pair, page }) }
+  found
+}
