@@ -1,0 +1,98 @@
+// The machine's memory: buffers in RAM, which are shadowed, and devices' registers, which aren't.
+//
+// Each region has its own window of addresses. The top half of an address numbers the region, from
+// 1, and the bottom half is an offset in it. So an overrun faults and can't land in a neighbor.
+import ./cell { Writer }
+import ./ledger { Position, page_size, ram_size }
+import ./shadow { Shadow }
+
+pub type Kind = buffer | device
+pub type RegionSize = Int where 1 <= it <= ram_size
+
+// `contents` are the values that the program's text gives to the first bytes. The rest are zero.
+pub data Region { name: Text, kind: Kind, size: RegionSize, contents: List<u8> = [] }
+  where contents.size <= size
+
+// Where a region's bytes are kept.
+pub data Extent { kind: Kind, start: Position, size: RegionSize }
+
+// The access doesn't lie wholly inside one region.
+pub data BadAccess { address: Int, width: Width }
+
+pub type Width = Int where it == 1 or it == 2 or it == 4 or it == 8
+
+pub type Memory {
+  pub readonly extents: List<Extent>,
+  bytes: List<u8>,
+  pub readonly shadow: Shadow,
+  pub readonly buffer_bytes_stored: Int = 0,
+  pub readonly device_bytes_stored: Int = 0,
+}
+
+pub fn region_address(index: Size) -> Int { (index + 1) << 32 }
+
+// Returns the index of the region whose window holds an address, and the offset in that window.
+pub fn split_address(address: Int) -> (Int, Int) { ((address >> 32) - 1, address & 0xffff_ffff) }
+
+// Returns the memory that a region takes up.
+pub fn Region.paged_size(self) -> Int { @size.round_up(page_size) }
+
+// The regions have to fit in `ram_size`.
+pub fn Memory.new(regions: [Region]) -> Memory {
+  size = regions.sum(region => region.paged_size())
+  var extents = List<Extent>(), bytes = List.filled(size, u8(0)), shadow = Shadow(size), start = 0
+  for region in regions {
+    extents.push(Extent { kind: region.kind, start, size: region.size })
+    bytes[start..start + region.contents.size].copy_from(region.contents)
+    shadow.preset(start, region.contents.size)
+    start += region.paged_size()
+  }
+
+  Memory { extents, bytes, shadow }
+}
+
+// Numbers are little-endian, and a narrow one is extended with zeros.
+pub inline fn Memory.load(edit self, address: Int, width: Width) -> u64 {
+  (kind, at) = @locate(address, width)
+  if kind is :buffer { @shadow.load(at, width) }
+  read_number(@bytes, at, width)
+}
+
+// Stores the low `width` bytes of a value.
+pub inline fn Memory.store(edit self, address: Int, width: Width, value: u64, writer: Writer) {
+  (kind, at) = @locate(address, width)
+  before = read_number(@bytes, at, width)
+  write_number(edit @bytes, at, width, value)
+  match kind {
+    :buffer => {
+      @buffer_bytes_stored += width
+      @shadow.store(at, width, writer, read_number(@bytes, at, width) == before)
+    }
+    :device => @device_bytes_stored += width
+  }
+}
+
+inline fn Memory.locate(self, address: Int, width: Width) -> (Kind, Position) {
+  (index, offset) = split_address(address)
+  extent = @extents.get(index) else fail BadAccess { address, width }
+  if offset + width > extent.size { fail BadAccess { address, width } }
+  (extent.kind, extent.start + offset)
+}
+
+inline fn read_number(bytes: [u8], at: Position, width: Width) -> u64 {
+  match width {
+    1 => u64(bytes[at])
+    2 => u64(bytes.load_le16(at))
+    4 => u64(bytes.load_le32(at))
+    else => bytes.load_le64(at)
+  }
+}
+
+inline fn write_number(edit bytes: [u8], at: Position, width: Width, value: u64) {
+  match width {
+    1 => bytes[at] = u8.wrap(value)
+    2 => bytes.store_le16(at, u16.wrap(value))
+    4 => bytes.store_le32(at, u32.wrap(value))
+    else => bytes.store_le64(at, value)
+  }
+}
