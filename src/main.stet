@@ -9,11 +9,14 @@ import ./report
 // Runs an assembly program, and reports the stores that it wasted.
 data Options {
   program: cli.FileOrDash,
+  top: Size = 10,    // show the N most wasteful pairs
   max_steps: Size?,  // stop after N instructions, and report on those
   quiet: Bool,       // leave out what the program prints
 }
 
-Options is cli.Cli { program as "PROGRAM", quiet as "-q --quiet" }
+Options is cli.Cli {
+  program as "PROGRAM", top as "-n --top", quiet as "-q --quiet"
+}
 
 const exit_faulted = 1
 const exit_bad_input = 2
@@ -38,7 +41,7 @@ fn run_and_print(edit run: Machine, options: Options) {
     io.write_stdout(if last == '\n' { "\n" } else { "\n\n" })
   }
 
-  io.write_stdout(report.text(run))
+  io.write_stdout(report.text(run, options.top))
 }
 
 fn complain(exit_code: u8, message: Str) -> u8 {

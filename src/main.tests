@@ -22,6 +22,14 @@ const greeter_report = """
       silent           1  33.3%  the value was already there
     sent to devices    1         never waste
 
+  #1  1 dead byte, 50.0% of the waste
+    written by       main:4
+    overwritten by   main:5
+
+  #2  1 silent byte, 50.0% of the waste
+    already set by   main:5
+    stored again by  main:7
+
   """
 
 fn with_tool(scene: fn()) {
@@ -32,6 +40,16 @@ test "the report follows what the program prints" with scenarios {
   with_tool(() => {
     expect run_command("greeter.asm") == CommandResult { stdout: "i\n\n{greeter_report}" }
     expect run_command("-q -", input: greeter) == CommandResult { stdout: greeter_report }
+  })
+}
+
+test "the pairs below the top are added up" with scenarios {
+  with_tool(() => {
+    top_one = run_command("greeter.asm --top 1").stdout
+    expect top_one.contains("#1") and not top_one.contains("#2")
+    expect top_one.contains("\nNot shown: 1 pair with 1 byte.\n")
+    expect run_command("greeter.asm -n 0").stdout.contains("\nNot shown: 2 pairs with 2 bytes.\n")
+    expect run_command("-", input: "func main\nret").stdout.ends_with("\nNothing was wasted.\n")
   })
 }
 

@@ -2,8 +2,26 @@
 import unicode
 import ./machine { Machine }
 import ./memory { BadAccess, Region }
+import ./ranking { Ranked }
 
-pub fn text(run: Machine) -> Text { summary(run) }
+// Shows the `max_pairs` most wasteful pairs, and adds up the rest.
+pub fn text(run: Machine, max_pairs: Size) -> Text {
+  ranked = ranking.rank(run.memory.shadow.ledger.patches)
+  if ranked.is_empty() { return "{summary(run)}\nNothing was wasted.\n" }
+
+  shown = ranked.first_items(max_pairs)
+  all_waste = ranked.sum(entry => entry.bytes)
+  var sections = List<Text>()
+  sections.push(summary(run))
+  for i, entry in shown { sections.push(pair_section(run, i + 1, entry, all_waste)) }
+  if shown.size < ranked.size {
+    rest = ranked[shown.size..]
+    rest_bytes = rest.sum(entry => entry.bytes)
+    sections.push("Not shown: {counted(rest.size, "pair")} with {counted(rest_bytes, "byte")}.\n")
+  }
+
+  sections.join("\n")
+}
 
 fn summary(run: Machine) -> Text {
   ending = match run.state {
@@ -23,6 +41,18 @@ fn summary(run: Machine) -> Text {
   ]
   "{ending} after {counted(run.steps, "instruction")}.\n\nBytes\n"
     + indented(unicode.format_table(rows, [:left, :right, :right]), 2)
+}
+
+fn pair_section(run: Machine, place: Int, entry: Ranked, all_waste: Int) -> Text {
+  (earlier_role, later_role) = match entry.pair.waste {
+    :dead => ("written by", "overwritten by")
+    :silent => ("already set by", "stored again by")
+  }
+
+  amount = counted(entry.bytes, "{entry.pair.waste.name} byte")
+  "#{place}  {amount}, {percent(entry.bytes, all_waste)} of the waste\n"
+    + "  {earlier_role.pad_end(16)} {run.paths.describe_writer(entry.pair.earlier)}\n"
+    + "  {later_role.pad_end(16)} {run.paths.describe_writer(entry.pair.later)}\n"
 }
 
 // Says where and why the machine faulted, if it did.

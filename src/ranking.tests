@@ -1,0 +1,28 @@
+import ./cell { Waste }
+
+type FewWriters = u32 where it <= 2
+type FewBytes = Int where 1 <= it <= 4
+
+test "each pair is ranked once, by all its bytes, and ties keep their order" (
+  charges: List<(Waste, FewWriters, FewBytes)>,
+) {
+  patches = charges.map(((waste, later, bytes)) => Patch {
+    pair: Pair { waste, earlier: 1, later },
+    page: 0,
+    bytes,
+  })
+
+  ranked = rank(patches)
+  expect patches.all(patch => ranked.count(entry => entry.pair == patch.pair) == 1)
+  for entry in ranked {
+    expect entry.bytes
+      == patches.filter(patch => patch.pair == entry.pair).sum(patch => patch.bytes)
+  }
+
+  expect ranked.is_sorted_by(
+    entry => (
+      -entry.bytes,
+      patches.find_where(patch => patch.pair == entry.pair) else panic("a pair came from nowhere"),
+    )
+  )
+}
