@@ -9,9 +9,10 @@ import ./report
 // Runs an assembly program, and reports the stores that it wasted.
 data Options {
   program: cli.FileOrDash,
-  top: Size = 10,    // show the N most wasteful pairs
-  max_steps: Size?,  // stop after N instructions, and report on those
-  quiet: Bool,       // leave out what the program prints
+  top: Size = 10,                 // show the N most wasteful pairs
+  ranges: report.RangeCount = 4,  // list up to N ranges of offsets for a buffer
+  max_steps: Size?,               // stop after N instructions, and report on those
+  quiet: Bool,                    // leave out what the program prints
 }
 
 Options is cli.Cli {
@@ -41,7 +42,7 @@ fn run_and_print(edit run: Machine, options: Options) {
     io.write_stdout(if last == '\n' { "\n" } else { "\n\n" })
   }
 
-  io.write_stdout(report.text(run, options.top))
+  io.write_stdout(report.text(run, report.Limits { pairs: options.top, ranges: options.ranges }))
 }
 
 fn complain(exit_code: u8, message: Str) -> u8 {

@@ -25,10 +25,22 @@ const greeter_report = """
   #1  1 dead byte, 50.0% of the waste
     written by       main:4
     overwritten by   main:5
+    in letter        [#] 1 byte
+                     at 0
 
   #2  1 silent byte, 50.0% of the waste
     already set by   main:5
     stored again by  main:7
+    in letter        [#] 1 byte
+                     at 0
+
+  Buffer letter, 1 byte
+    dead             [#] 1 byte
+                     at 0
+    silent           [#] 1 byte
+                     at 0
+
+  A picture spans its buffer: # all these bytes had waste, + some did, . none did.
 
   """
 
@@ -50,6 +62,39 @@ test "the pairs below the top are added up" with scenarios {
     expect top_one.contains("\nNot shown: 1 pair with 1 byte.\n")
     expect run_command("greeter.asm -n 0").stdout.contains("\nNot shown: 2 pairs with 2 bytes.\n")
     expect run_command("-", input: "func main\nret").stdout.ends_with("\nNothing was wasted.\n")
+  })
+}
+
+const two_buffers = """
+  buffer small 2
+  buffer large 6
+  buffer unused 1
+  func main
+  top: mov r1, small + 1
+      beq r2, 0, write
+      mov r1, large - 2 + r2
+  write: store1 [r1], 1
+      store1 [r1], 2
+      add r2, r2, 2
+      ble r2, 4, top
+      ret
+  """
+
+test "a pair's buffers are listed worst first, with the ranges that were asked for" with scenarios {
+  expected = """
+    #1  3 dead bytes, 100.0% of the waste
+      written by       main:8
+      overwritten by   main:9
+      in large         [#.#...] 2 bytes
+                       at 0 and 1 more
+      in small         [.#] 1 byte
+                       at 1
+    """
+  with_tool(() => {
+    shown = run_command("- --ranges 1", input: two_buffers).stdout
+    expect shown.contains(expected) and not shown.contains("unused")
+    expect run_command("- --top 0", input: two_buffers).stdout.contains("at 0, 2\n")
+    expect run_command("- --ranges 0", input: two_buffers).exit_code == 2
   })
 }
 

@@ -1,26 +1,22 @@
 // Words the results of a run.
 import unicode
+import ./cell { Waste }
+import ./footprint { Footprint }
+import ./ledger { Pair }
 import ./machine { Machine }
 import ./memory { BadAccess, Region }
-import ./ranking { Ranked }
+import ./ranking
 
-// Shows the `max_pairs` most wasteful pairs, and adds up the rest.
-pub fn text(run: Machine, max_pairs: Size) -> Text {
-  ranked = ranking.rank(run.memory.shadow.ledger.patches)
-  if ranked.is_empty() { return "{summary(run)}\nNothing was wasted.\n" }
+pub type RangeCount = Size where it > 0
 
-  shown = ranked.first_items(max_pairs)
-  all_waste = ranked.sum(entry => entry.bytes)
-  var sections = List<Text>()
-  sections.push(summary(run))
-  for i, entry in shown { sections.push(pair_section(run, i + 1, entry, all_waste)) }
-  if shown.size < ranked.size {
-    rest = ranked[shown.size..]
-    rest_bytes = rest.sum(entry => entry.bytes)
-    sections.push("Not shown: {counted(rest.size, "pair")} with {counted(rest_bytes, "byte")}.\n")
-  }
+// How many pairs to show, and how many ranges of offsets to list for each buffer.
+pub data Limits { pairs: Size, ranges: RangeCount }
 
-  sections.join("\n")
+const label_width = 16
+
+pub fn text(run: Machine, limits: Limits) -> Text {
+  if run.memory.shadow.ledger.patches.is_empty() { return "{summary(run)}\nNothing was wasted.\n" }
+  "{summary(run)}\n{pair_sections(run, limits)}{buffer_sections(run, limits)}"
 }
 
 fn summary(run: Machine) -> Text {
@@ -43,17 +39,77 @@ fn summary(run: Machine) -> Text {
     + indented(unicode.format_table(rows, [:left, :right, :right]), 2)
 }
 
-fn pair_section(run: Machine, place: Int, entry: Ranked, all_waste: Int) -> Text {
-  (earlier_role, later_role) = match entry.pair.waste {
+// Shows the most wasteful pairs, and adds up the rest. Each section ends with a blank line.
+fn pair_sections(run: Machine, limits: Limits) -> Text {
+  patches = run.memory.shadow.ledger.patches
+  ranked = ranking.rank(patches)
+  all_waste = ranked.sum(entry => entry.bytes)
+  shown = ranked.first_items(limits.pairs)
+  shown_pairs = Set.of(shown.map(entry => entry.pair))
+  footprints = footprint.gather(run.memory.extents, patches, pair => if shown_pairs.has(pair) {
+    some(pair)
+  } else {
+    none
+  })
+
+  var out = ""
+  for i, entry in shown {
+    amount = counted(entry.bytes, "{entry.pair.waste.name} byte")
+    out.add("#{i + 1}  {amount}, {percent(entry.bytes, all_waste)} of the waste\n")
+    out.add(path_rows(run, entry.pair))
+    by_region = footprints[entry.pair]
+    for region in by_region.keys().sorted_by(region => (-by_region[region].wasted, region)) {
+      out.add(footprint_rows("in {run.program.regions[region].name}", by_region[region], limits))
+    }
+
+    out.add("\n")
+  }
+
+  rest = ranked[shown.size..]
+  if not rest.is_empty() {
+    rest_bytes = rest.sum(entry => entry.bytes)
+    out.add("Not shown: {counted(rest.size, "pair")} with {counted(rest_bytes, "byte")}.\n\n")
+  }
+
+  out
+}
+
+fn path_rows(run: Machine, pair: Pair) -> Text {
+  (earlier_role, later_role) = match pair.waste {
     :dead => ("written by", "overwritten by")
     :silent => ("already set by", "stored again by")
   }
 
-  amount = counted(entry.bytes, "{entry.pair.waste.name} byte")
-  "#{place}  {amount}, {percent(entry.bytes, all_waste)} of the waste\n"
-    + "  {earlier_role.pad_end(16)} {run.paths.describe_writer(entry.pair.earlier)}\n"
-    + "  {later_role.pad_end(16)} {run.paths.describe_writer(entry.pair.later)}\n"
+  row(earlier_role, run.paths.describe_writer(pair.earlier))
+    + row(later_role, run.paths.describe_writer(pair.later))
 }
+
+// Shows the waste of all the pairs, including those below the top, in each buffer that has some.
+fn buffer_sections(run: Machine, limits: Limits) -> Text {
+  patches = run.memory.shadow.ledger.patches
+  footprints = footprint.gather(run.memory.extents, patches, pair => some(pair.waste))
+  var out = ""
+  for index, region in run.program.regions {
+    var rows = ""
+    for waste in Waste.all {
+      found = footprints.get(waste)?.get(index) else continue
+      rows.add(footprint_rows(waste.name, found, limits))
+    }
+
+    if rows != "" {
+      out.add("Buffer {region.name}, {counted(region.size, "byte")}\n{rows}\n")
+    }
+  }
+
+  out + "A picture spans its buffer: # all these bytes had waste, + some did, . none did.\n"
+}
+
+fn footprint_rows(label: Str, found: Footprint, limits: Limits) -> Text {
+  row(label, "[{found.picture()}] {counted(found.wasted, "byte")}")
+    + row("", "at {found.ranges(limits.ranges)}")
+}
+
+fn row(label: Str, content: Str) -> Text { "  {label.pad_end(label_width)} {content}\n" }
 
 // Says where and why the machine faulted, if it did.
 pub fn fault_text(run: Machine) -> Text? {
