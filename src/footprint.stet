@@ -130,7 +130,7 @@ fn Stripe.text(self) -> Text {
 }
 
 // Lists the first `max_ranges` ranges of affected offsets, and counts the bytes in the rest.
-pub fn Footprint.ranges(self, max_ranges: Size) -> Text {
+pub fn Footprint.ranges(self, max_ranges: Int) -> Text {
   require max_ranges > 0
 
   var listed = List<Text>(), unlisted = 0

@@ -7,7 +7,7 @@ import ./machine { Machine }
 import ./memory { BadAccess, Region }
 import ./ranking
 
-pub type RangeCount = Size where it > 0
+pub type RangeCount = Int where it > 0
 
 // How many pairs to show, and how many ranges of offsets to list for each buffer.
 pub data Limits { pairs: Size, ranges: RangeCount }
