@@ -136,3 +136,18 @@ test "a reader that goes away ends the tool with 141" with scenarios {
     expect process.wait_for_exit(1m) == 141
   })
 }
+
+const frames: [u8] = embed "../examples/frames.asm"
+const frames_report: [u8] = embed "../test/expected/frames.txt"
+const particles: [u8] = embed "../examples/particles.asm"
+const particles_report: [u8] = embed "../test/expected/particles.txt"
+
+// The totals were worked out by hand. In frames.asm, 60 * 2,304 bytes are dead, and 59 * 768 and
+// 59 * 16 are silent. In particles.asm, 20 * 99 * 8 are silent, and 19 * 100 * 4 are of each kind.
+test "the examples" with scenarios {
+  with_tool(() => {
+    // The limit is above what they need, and ends any damaged copy that would loop forever.
+    expect run_command("- --max-steps 250000", input: frames).stdout.bytes == frames_report
+    expect run_command("- --max-steps 250000", input: particles).stdout.bytes == particles_report
+  })
+}
