@@ -28,6 +28,7 @@ pub type Ledger {
   // the index. An entry is only a guess, and is checked before it's used.
   recent: [Size; recent_size] = [0; recent_size],
 }
+  claim every key, at in @index { at < @patches.size and @patches[at].pair == key.0 }
 
 pub fn Ledger.new() -> Ledger { Ledger {} }
 
@@ -35,9 +36,16 @@ pub fn Ledger.total(self, waste: Waste) -> Int {
   @patches.sum(patch => if patch.pair.waste == waste { patch.bytes } else { 0 })
 }
 
+pub spec fn Ledger.charged_to(self, pair: Pair) -> Int {
+  @patches.sum(patch => if patch.pair == pair { patch.bytes } else { 0 })
+}
+
 // Charges `count` bytes, starting at `at`, to a pair.
 pub inline fn Ledger.charge(edit self, pair: Pair, at: Position, count: Int) {
   require 1 <= count <= 8
+  claim every other: Pair {
+    @charged_to(other) == (old self).charged_to(other) + if other == pair { count } else { 0 }
+  }
 
   room = 64 - at % 64
   if count <= room {
@@ -51,6 +59,9 @@ pub inline fn Ledger.charge(edit self, pair: Pair, at: Position, count: Int) {
 // The bytes' bits all have to lie in one word of the page's bits.
 inline fn Ledger.charge_in_word(edit self, pair: Pair, at: Position, count: Int) {
   require 1 <= count <= 8, at % 64 + count <= 64
+  claim every other: Pair {
+    @charged_to(other) == (old self).charged_to(other) + if other == pair { count } else { 0 }
+  }
 
   found = @find_patch(pair, u32(at / page_size))
   edit patch = @patches[found]
@@ -59,6 +70,9 @@ inline fn Ledger.charge_in_word(edit self, pair: Pair, at: Position, count: Int)
 }
 
 inline fn Ledger.find_patch(edit self, pair: Pair, page: u32) -> Size {
+  claim result < @patches.size and @patches[result].pair == pair
+  claim every other: Pair { @charged_to(other) == (old self).charged_to(other) }
+
   slot = (Int(pair.earlier) * 61 + Int(pair.later) * 2 + Int(pair.waste)) % recent_size
   guess = @recent[slot]
   if @patches.get(guess) is some(patch) and patch.page == page and patch.pair == pair {
@@ -71,6 +85,9 @@ inline fn Ledger.find_patch(edit self, pair: Pair, page: u32) -> Size {
 }
 
 fn Ledger.find_or_add_patch(edit self, pair: Pair, page: u32) -> Size {
+  claim result < @patches.size and @patches[result].pair == pair
+  claim every other: Pair { @charged_to(other) == (old self).charged_to(other) }
+
   hint.no_inline()
   found = @index.get_or_insert((pair, page), @patches.size)
   if found == @patches.size { @patches.push(Patch { pair, page }) }

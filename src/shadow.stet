@@ -2,10 +2,45 @@
 import ./cell { Cell, Waste, Writer }
 import ./ledger { Ledger, Pair, Position }
 
-pub type Shadow { cells: List<Cell>, pub readonly ledger: Ledger }
+pub type Shadow { pub readonly cells: List<Cell>, pub readonly ledger: Ledger }
 
 pub fn Shadow.new(size: Position) -> Shadow {
   Shadow { cells: List.filled(size, cell.blank), ledger: Ledger() }
+}
+
+// A load marks just its own bytes as read, and charges nothing.
+pub spec fn is_load(before: Shadow, after: Shadow, at: Int, width: Int) -> Bool {
+  identical(after.ledger, before.ledger)
+    and after.cells.size == before.cells.size
+    and every i, was in before.cells {
+      after.cells[i] == if at <= i < at + width { was.after_load() } else { was }
+    }
+}
+
+spec fn shows(was: Cell, writer: Writer, changes_nothing: Bool, pair: Pair) -> Bool {
+  was.waste(changes_nothing) == pair.waste and pair.earlier == was.writer() and pair.later == writer
+}
+
+// A store follows the rule for one byte at each of its own bytes, and charges nothing else.
+pub spec fn is_store(
+  before: Shadow,
+  after: Shadow,
+  at: Int,
+  width: Int,
+  writer: Writer,
+  changes_nothing: Bool,
+) -> Bool {
+  0 <= at <= at + width <= before.cells.size
+    and after.cells.size == before.cells.size
+    and every i, was in before.cells {
+      after.cells[i]
+        == if at <= i < at + width { was.after_store(writer, changes_nothing) } else { was }
+    }
+    and every pair: Pair {
+      after.ledger.charged_to(pair)
+        == before.ledger.charged_to(pair)
+          + before.cells[at..at + width].count(was => shows(was, writer, changes_nothing, pair))
+    }
 }
 
 // Records that the program's text gives these bytes their values.
@@ -15,6 +50,7 @@ pub fn Shadow.preset(edit self, at: Position, count: Size) {
 
 pub inline fn Shadow.load(edit self, at: Position, width: Int) {
   require 1 <= width <= 8, at + width <= @cells.size
+  claim is_load(old self, self, at, width)
 
   for i in 0..width { @cells[at + i] = @cells[at + i].after_load() }
 }
@@ -28,6 +64,7 @@ pub inline fn Shadow.store(
   changes_nothing: Bool,
 ) {
   require 1 <= width <= 8, at + width <= @cells.size
+  claim is_store(old self, self, at, width, writer, changes_nothing)
 
   // Bytes are usually overwritten in the groups that they were written in, so one decision does
   // for the whole store.
@@ -48,7 +85,14 @@ fn Shadow.store_over_mixed_cells(
   writer: Writer,
   changes_nothing: Bool,
 ) {
-  for i in 0..width { @store_over_equal_cells(at + i, 1, writer, changes_nothing) }
+  require 1 <= width <= 8, at + width <= @cells.size
+  claim is_store(old self, self, at, width, writer, changes_nothing)
+
+  for i in 0..width {
+    invariant is_store(old self, self, at, i, writer, changes_nothing)
+
+    @store_over_equal_cells(at + i, 1, writer, changes_nothing)
+  }
 }
 
 inline fn Shadow.store_over_equal_cells(
@@ -58,6 +102,10 @@ inline fn Shadow.store_over_equal_cells(
   writer: Writer,
   changes_nothing: Bool,
 ) {
+  require 1 <= width <= 8, at + width <= @cells.size
+  proved require every i in at..at + width { @cells[i] == @cells[at] }
+  claim is_store(old self, self, at, width, writer, changes_nothing)
+
   before = @cells[at]
   if before.waste(changes_nothing) is some(waste) {
     @ledger.charge(Pair { waste, earlier: before.writer(), later: writer }, at, width)
