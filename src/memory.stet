@@ -51,8 +51,25 @@ pub fn Memory.new(regions: [Region]) -> Memory {
   Memory { extents, bytes, shadow }
 }
 
+const window_size = 1 << 32
+
+spec fn Memory.extent_at(self, address: Int) -> Extent? {
+  if address < 0 { none } else { @extents.get(address / window_size - 1) }
+}
+
+spec fn Memory.allows(self, address: Int, width: Int) -> Bool {
+  @extent_at(address) is some(extent) and address % window_size + width <= extent.size
+}
+
 // Numbers are little-endian, and a narrow one is extended with zeros.
 pub inline fn Memory.load(edit self, address: Int, width: Width) -> u64 {
+  claim succeeds == (old self).allows(address, width)
+  claim if succeeds and @extent_at(address) is some(extent) and extent.kind is :buffer {
+    shadow.is_load(old @shadow, @shadow, extent.start + address % window_size, width)
+  } else {
+    identical(self, old self)
+  }
+
   (kind, at) = @locate(address, width)
   if kind is :buffer { @shadow.load(at, width) }
   read_number(@bytes, at, width)
@@ -60,6 +77,20 @@ pub inline fn Memory.load(edit self, address: Int, width: Width) -> u64 {
 
 // Stores the low `width` bytes of a value.
 pub inline fn Memory.store(edit self, address: Int, width: Width, value: u64, writer: Writer) {
+  claim succeeds == (old self).allows(address, width)
+  claim if fails { identical(self, old self) }
+
+  // A write to a device leaves no trace that could be called waste, now or later.
+  claim if @extent_at(address) is some(extent) and extent.kind is :device {
+    identical(@shadow, old @shadow)
+  }
+
+  // The shadow is told that a store changes nothing exactly if all of memory stays the same.
+  claim if succeeds and @extent_at(address) is some(extent) and extent.kind is :buffer {
+    at = extent.start + address % window_size
+    shadow.is_store(old @shadow, @shadow, at, width, writer, @bytes == old @bytes)
+  }
+
   (kind, at) = @locate(address, width)
   before = read_number(@bytes, at, width)
   write_number(edit @bytes, at, width, value)
