@@ -1,0 +1,117 @@
+// Runs generated programs through the assembler, the machine and the ranking, and compares the
+// result with a model that keeps each byte's last call path as text.
+import ./assembler
+import ./cell { Waste }
+import ./machine { Machine }
+import ./ranking
+import ./report
+
+type Offset = Int where 0 <= it <= 2
+type Bit = Int where 0 <= it <= 1
+type Step = store(Offset, Bit) | load(Offset) | signal(Bit) | call(Bit)
+type Body = List<Step> where it.size <= 6
+
+// Function f begins on line 10 * f + 3. It only calls the one or two after it, so every run ends.
+const names = ["main", "first", "second", "third"]
+
+fn line_of(function: Int, step: Int) -> Int { 10 * function + 4 + step }
+
+fn callee(function: Int, skip: Bit) -> Int? {
+  if function + 1 + skip < names.size { function + 1 + skip } else { none }
+}
+
+fn source(bodies: [Body; 4]) -> Text {
+  var text = "buffer b 4\ndevice d 1\n"
+  for function, body in bodies {
+    text.add("func {names[function]}\n")
+    for step in body {
+      text.add(match step {
+        :store(offset, bit) => "store2 [b + {offset}], {bit}\n"
+        :load(offset) => "load2 r1, [b + {offset}]\n"
+        :signal(bit) => "store1 [d], {bit}\n"
+        :call(skip) => callee(function, skip).map(called => "call {names[called]}\n") else "\n"
+      })
+    }
+
+    text.add("ret" + "\n".repeat(9 - body.size))
+  }
+
+  text
+}
+
+data ModelByte {
+  value: Int = 0,
+  writer: Text = "(initial value)",
+  is_known: Bool = false,  // The program has read this value here.
+  is_owed_a_read: Bool = false,
+}
+
+type Charges = Map<(Waste, Text, Text), Int>
+data Model { bytes: List<ModelByte>, charges: Charges = Map() }
+
+fn Model.run(edit self, bodies: [Body; 4], function: Int, callers: Str) {
+  for i, step in bodies[function] {
+    here = "{callers}{names[function]}:{line_of(function, i)}"
+    match step {
+      :store(offset, bit) => {
+        is_same = @bytes[offset].value == bit and @bytes[offset + 1].value == 0
+        @store(offset, bit, here, is_same)
+        @store(offset + 1, 0, here, is_same)
+      }
+      :load(offset) => for at in offset..offset + 2 {
+        @bytes[at].is_known = true
+        @bytes[at].is_owed_a_read = false
+      }
+      :signal(_) => {}
+      :call(skip) => if callee(function, skip) is some(called) { @run(bodies, called, "{here} > ") }
+    }
+  }
+}
+
+fn Model.store(edit self, at: Int, value: Int, writer: Str, is_same: Bool) {
+  was = @bytes[at]
+  is_silent = is_same and was.is_known
+  if was.is_owed_a_read { @charges.increment((:dead, was.writer, writer)) }
+  if is_silent { @charges.increment((:silent, was.writer, writer)) }
+  @bytes[at] = ModelByte { value, writer, is_known: is_silent, is_owed_a_read: not is_silent }
+}
+
+test "waste is charged to the call paths that a plain model names" (bodies: [Body; 4]) {
+  var model = Model { bytes: List.filled(4, ModelByte {}) }
+  model.run(bodies, 0, "")
+
+  var run = Machine(assembler.assemble(source(bodies)))
+  run.run(100_000)
+  expect run.state is :finished
+  ledger = run.memory.shadow.ledger
+  ranked = ranking.rank(ledger.patches)
+  found: Charges = Map.of(ranked, entry => {
+    earlier = run.paths.describe_writer(entry.pair.earlier)
+    ((entry.pair.waste, earlier, run.paths.describe_writer(entry.pair.later)), entry.bytes)
+  })
+
+  expect found == model.charges and found.size == ranked.size
+  expect ledger.total(:dead) + ledger.total(:silent) == model.charges.values().sum()
+}
+
+const particles: [u8] = embed "../examples/particles.asm"
+
+// Damage from these bytes usually leaves a program that still assembles, and then misbehaves.
+const likely_bytes = "0189-+*;:, \nr[]'\""
+
+test "a damaged program is refused, or runs and is reported on" (damage: List<(u16, u8)>) {
+  var text = copy particles
+  for (position, choice) in damage.first_items(3) {
+    text[Int(position) % text.size] = likely_bytes[Int(choice) % likely_bytes.size]
+  }
+
+  assembled = assembler.assemble(text.utf8_lossy()) catch mistake {
+    expect 1 <= mistake.line <= text.lines().size
+    return
+  }
+
+  var run = Machine(assembled)
+  run.run(500)
+  expect report.text(run, report.Limits { pairs: 10, ranges: 4 }).contains(" after ")
+  expect (report.fault_text(run) is not none) == (run.state is :faulted(_))
+}
