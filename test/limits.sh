@@ -1,0 +1,54 @@
+#!/bin/sh
+# Takes the built program, $PROGRAM, to the machine's limits. It runs in an empty folder.
+set -eu
+
+expect_text() {
+  grep -qF -- "$2" "$1" || { echo "expected '$2' in $1, but got: $(head -c 2000 "$1")"; exit 1; }
+}
+
+# All of memory is filled twice, and only its last byte is read in between.
+cat > whole.asm <<'END'
+buffer all 256 * 1024 * 1024
+func main
+    mov r2, 1
+    call fill
+    load1 r3, [all.end - 1]
+    mov r2, 2
+    call fill
+    ret
+func fill
+    mov r1, all
+again:
+    store8 [r1], r2
+    add r1, r1, 8
+    blt r1, all.end, again
+    ret
+END
+"$PROGRAM" whole.asm > out
+expect_text out '#1  268,435,455 dead bytes'
+expect_text out '[###############################+]'
+expect_text out 'at 0-268435454'
+
+# Prints a program that reaches its last function by 2^$1 call paths. That has the line $3, and then
+# $2 stores.
+call_tree() {
+  awk -v depth="$1" -v stores="$2" -v first="$3" 'BEGIN {
+    print "buffer b 8\nfunc main\ncall f0\nret"
+    for (i = 0; i < depth; i++) print "func f" i "\ncall f" i + 1 "\ncall f" i + 1 "\nret"
+    print "func f" depth "\n" first
+    for (i = 0; i < stores; i++) print "store8 [b], 1"
+    print "ret"
+  }'
+}
+
+# Each of 2^20 paths overwrites the one before it.
+call_tree 20 1 '' > paths.asm
+"$PROGRAM" paths.asm > out
+expect_text out 'Not shown: 1,048,565 pairs with 8,388,520 bytes.'
+
+# 2^16 paths to 2^15 stores need one more writer than a shadow cell can hold.
+call_tree 16 32768 ret > writers.asm
+code=0
+"$PROGRAM" writers.asm > out 2> err || code=$?
+[ "$code" = 1 ] || { echo "expected exit code 1, but got $code"; exit 1; }
+expect_text err 'too many call paths'
