@@ -23,3 +23,17 @@
 6. Waste is charged to the two call paths that wrote and overwrote it, at the bytes where it
    happened, and the pairs add up to the totals.
 7. No program, however broken, crashes the profiler or reaches memory that it didn't declare.
+
+## Other rules
+
+- Recursion is folded. A call from a line that's already on the path goes back to that point of the
+  path, so waste at every depth is charged together. The path in a fault's message is folded too.
+- A pair is one kind of waste, so two paths that cause both kinds are ranked twice.
+- Of two pairs that tie, the one that wasted a byte earlier is ranked first.
+- A silent store over a value that no store wrote is paired with `(initial value)`.
+- A buffer's own section covers all the pairs, including those below `--top`. Buffers are in the
+  order that they were declared, and one with no waste is left out.
+- A store that's partly over read bytes and partly over unread ones, and changes nothing, is silent
+  only in the read ones.
+- An instruction that faults has no effect, and isn't counted.
+- Assembly stops at the first mistake that it finds.
