@@ -2,7 +2,6 @@
 //
 // A path reserves a block of writers when it's first taken, one for each store in its function. So
 // a store finds its writer by one addition, and a call finds its path by one lookup in a list.
-import hint
 import ./cell { Writer, max_writer, no_writer }
 import ./program { Function }
 
@@ -44,7 +43,6 @@ pub inline fn CallPaths.enter(edit self, caller: PathId, site: u32, function: u3
 // A call that's already on the path goes back to the node that it led to before. Otherwise a
 // recursive function would have its waste spread over as many paths as it has calls.
 fn CallPaths.first_entry(edit self, caller: PathId, site: u32, function: u32) -> PathId {
-  hint.no_inline()
   call_line = @functions[@nodes[caller].function].call_lines[site]
   var ancestor = caller
   while ancestor != root {

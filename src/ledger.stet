@@ -1,5 +1,4 @@
 // Totals wasted bytes by the pair of writers involved, and remembers where in memory they were.
-import hint
 import ./cell { Waste, Writer }
 
 pub const page_size = 512
@@ -88,7 +87,6 @@ fn Ledger.find_or_add_patch(edit self, pair: Pair, page: u32) -> Size {
   claim result < @patches.size and @patches[result].pair == pair
   claim every other: Pair { @charged_to(other) == (old self).charged_to(other) }
 
-  hint.no_inline()
   found = @index.get_or_insert((pair, page), @patches.size)
   if found == @patches.size { @patches.push(Patch { pair, page }) }
   found
