@@ -15,7 +15,7 @@ pub const root: PathId = 0
 data Node { function: u32, parent: PathId, call_line: Int, first_writer: Int, first_callee: Size }
 
 pub type CallPaths {
-  functions: Frozen<List<Function>>,
+  functions: List<Function>,
   nodes: List<Node> = [],
   callees: List<PathId> = [],  // Each node has a block here, with an item for each of its calls.
   next_writer: Int = no_writer + 1,
@@ -25,7 +25,7 @@ pub type CallPaths {
 pub data TooManyPaths {}
 
 pub fn CallPaths.new(functions: [Function], main: Size) -> CallPaths {
-  var paths = CallPaths { functions: Frozen.of(copy functions) }
+  var paths = CallPaths { functions: copy functions }
   _ = paths.add_node(u32(main), root, 0)
   paths
 }
