@@ -85,7 +85,7 @@ an access that isn't wholly inside one buffer or device, and on division by zero
 
 Each byte has a 32-bit shadow: 31 bits for its last writer, which is one store on one call path, and
 one for whether its value has been read. A run that needs more writers than that faults. Each pair
-also takes about 150 bytes for each page that it wastes bytes in.
+also takes about 250 bytes for each page that it wastes bytes in.
 
 On a modest server it runs 100 to 250 million instructions a second, and about 13 million if it stores
 at random all over memory. Filling all 256 MiB twice takes about 5 seconds and 1.4 GB.
