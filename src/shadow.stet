@@ -89,6 +89,7 @@ fn Shadow.store_over_mixed_cells(
   claim is_store(old self, self, at, width, writer, changes_nothing)
 
   for i in 0..width {
+    // The bytes so far amount to a narrower store.
     invariant is_store(old self, self, at, i, writer, changes_nothing)
 
     @store_over_equal_cells(at + i, 1, writer, changes_nothing)
