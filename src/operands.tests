@@ -26,6 +26,8 @@ test parse_constant {
 expect parse_address("[r15 + 8 + sp]") == Sum { first: 15, second: stack_pointer, constant: 8 }
 expect parse_address("[ r0-rows ]") == Sum { first: 0, constant: -4 }
 expect parse_bytes(`"é;\"", 255, 'a'`) == [0xc3, 0xa9, ';', '"', 255, 'a']
+expect parse_bytes(`"\t\0\\"`) == [9, 0, 92]
+expect parse_bytes(`"open\`) fails scan.ParseError { message: "the quote isn't closed", .. }
 expect parse_bytes("1, 256") fails scan.ParseError { message: "a byte is from 0 to 255", .. }
 expect parse_bytes(`"open`) fails scan.ParseError { message: "the quote isn't closed", .. }
 

@@ -26,6 +26,11 @@ printf 'func main\ncall main\nret\n' > endless.asm
 expect_exit 1 "$PROGRAM" endless.asm
 expect_text err 'fault at main:2 > main:2: more than 65,536 nested calls'
 
+if [ -c /dev/full ]; then
+  expect_exit 3 sh -c '"$PROGRAM" twice.asm > /dev/full'
+  expect_text err 'the output is incomplete'
+fi
+
 expect_exit 2 "$PROGRAM" missing
 expect_text err 'no such file or folder'
 
