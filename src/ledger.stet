@@ -18,6 +18,13 @@ pub type PageBits = [u64; page_size / 64]
 // What one pair wasted in one page. A byte that's wasted twice counts twice, but has one bit.
 pub data Patch { pair: Pair, page: u32, bytes: Int = 0, affected: PageBits = [0; page_size / 64] }
 
+pub spec fn has_bit(word: u64, bit: Int) -> Bool { 0 <= bit < 64 and (word >> bit) % 2 == 1 }
+
+// Says whether the byte at a position in RAM is one of those affected.
+pub spec fn Patch.marks(self, at: Int) -> Bool {
+  at >= 0 and at / page_size == @page and has_bit(@affected[at % page_size / 64], at % 64)
+}
+
 const recent_size = 1024
 
 pub type Ledger {
@@ -27,11 +34,15 @@ pub type Ledger {
   // the index. An entry is only a guess, and is checked before it's used.
   recent: [Size; recent_size] = [0; recent_size],
 }
-  claim every key, at in @index { at < @patches.size and @patches[at].pair == key.0 }
+  claim every key, at in @index {
+    at < @patches.size and @patches[at].pair == key.0 and @patches[at].page == key.1
+  }
 
 pub fn Ledger.new() -> Ledger { Ledger {} }
 
 pub fn Ledger.total(self, waste: Waste) -> Int {
+  claim result == @charged_as(waste)
+
   @patches.sum(patch => if patch.pair.waste == waste { patch.bytes } else { 0 })
 }
 
@@ -39,12 +50,51 @@ pub spec fn Ledger.charged_to(self, pair: Pair) -> Int {
   @patches.sum(patch => if patch.pair == pair { patch.bytes } else { 0 })
 }
 
+pub spec fn Ledger.charged_in(self, pair: Pair, page: Int) -> Int {
+  @patches.sum(patch => if patch.pair == pair and patch.page == page { patch.bytes } else { 0 })
+}
+
+pub spec fn Ledger.charged_as(self, waste: Waste) -> Int {
+  @patches.sum(patch => if patch.pair.waste == waste { patch.bytes } else { 0 })
+}
+
+pub spec fn Ledger.marks(self, pair: Pair, at: Int) -> Bool {
+  any patch in @patches { patch.pair == pair and patch.marks(at) }
+}
+
+// How many of the `count` bytes that start at `at` lie in a page.
+pub spec fn bytes_in_page(at: Int, count: Int, page: Int) -> Int {
+  max(min(at + count, (page + 1) * page_size) - max(at, page * page_size), 0)
+}
+
+// A charge adds its bytes to its own pair, kind and pages, and marks them. It changes nothing else.
+pub spec fn is_charge(before: Ledger, after: Ledger, pair: Pair, at: Int, count: Int) -> Bool {
+  every other: Pair {
+    after.charged_to(other) == before.charged_to(other) + if other == pair { count } else { 0 }
+  }
+    and every waste: Waste {
+      after.charged_as(waste)
+        == before.charged_as(waste) + if waste == pair.waste { count } else { 0 }
+    }
+    and every other: Pair {
+      every page: u32 {
+        after.charged_in(other, page)
+          == before.charged_in(other, page)
+            + if other == pair { bytes_in_page(at, count, page) } else { 0 }
+      }
+    }
+    and every other: Pair {
+      every i: Position {
+        after.marks(other, i)
+          == (before.marks(other, i) or (other == pair and at <= i < at + count))
+      }
+    }
+}
+
 // Charges `count` bytes, starting at `at`, to a pair.
 pub inline fn Ledger.charge(edit self, pair: Pair, at: Position, count: Int) {
   require 1 <= count <= 8
-  claim every other: Pair {
-    @charged_to(other) == (old self).charged_to(other) + if other == pair { count } else { 0 }
-  }
+  claim is_charge(old self, self, pair, at, count)
 
   room = 64 - at % 64
   if count <= room {
@@ -58,19 +108,27 @@ pub inline fn Ledger.charge(edit self, pair: Pair, at: Position, count: Int) {
 // The bytes' bits all have to lie in one word of the page's bits.
 inline fn Ledger.charge_in_word(edit self, pair: Pair, at: Position, count: Int) {
   require 1 <= count <= 8, at % 64 + count <= 64
-  claim every other: Pair {
-    @charged_to(other) == (old self).charged_to(other) + if other == pair { count } else { 0 }
-  }
+  claim is_charge(old self, self, pair, at, count)
 
   found = @find_patch(pair, u32(at / page_size))
   edit patch = @patches[found]
   patch.bytes += count
-  patch.affected[at % page_size / 64] |= ((u64(1) << count) - 1) <<% (at % 64)
+  edit word = patch.affected[at % page_size / 64]
+  word = with_bits(word, at % 64, count)
+}
+
+inline fn with_bits(word: u64, first: Int, count: Int) -> u64 {
+  require 0 <= first < 64, 1 <= count <= 8
+  claim every bit in 0..64 {
+    has_bit(result, bit) == (has_bit(word, bit) or first <= bit < first + count)
+  }
+
+  word | (((u64(1) << count) - 1) <<% first)
 }
 
 inline fn Ledger.find_patch(edit self, pair: Pair, page: u32) -> Size {
-  claim result < @patches.size and @patches[result].pair == pair
-  claim every other: Pair { @charged_to(other) == (old self).charged_to(other) }
+  claim result < @patches.size and @patches[result].pair == pair and @patches[result].page == page
+  claim @patches == old @patches or @patches == old @patches + [Patch { pair, page }]
 
   slot = (Int(pair.earlier) * 61 + Int(pair.later) * 2 + Int(pair.waste)) % recent_size
   guess = @recent[slot]
@@ -84,8 +142,8 @@ inline fn Ledger.find_patch(edit self, pair: Pair, page: u32) -> Size {
 }
 
 fn Ledger.find_or_add_patch(edit self, pair: Pair, page: u32) -> Size {
-  claim result < @patches.size and @patches[result].pair == pair
-  claim every other: Pair { @charged_to(other) == (old self).charged_to(other) }
+  claim result < @patches.size and @patches[result].pair == pair and @patches[result].page == page
+  claim @patches == old @patches or @patches == old @patches + [Patch { pair, page }]
 
   found = @index.get_or_insert((pair, page), @patches.size)
   if found == @patches.size { @patches.push(Patch { pair, page }) }

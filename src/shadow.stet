@@ -1,6 +1,6 @@
 // A cell for each byte of RAM. It follows the loads and stores, and charges waste to a ledger.
 import ./cell { Cell, Waste, Writer }
-import ./ledger { Ledger, Pair, Position }
+import ./ledger { Ledger, Pair, Position, page_size }
 
 pub type Shadow { pub readonly cells: List<Cell>, pub readonly ledger: Ledger }
 
@@ -21,7 +21,21 @@ spec fn shows(was: Cell, writer: Writer, changes_nothing: Bool, pair: Pair) -> B
   was.waste(changes_nothing) == pair.waste and pair.earlier == was.writer() and pair.later == writer
 }
 
-// A store follows the rule for one byte at each of its own bytes, and charges nothing else.
+// Counts the cells from `start` to `end` in which a store shows the waste of a pair.
+spec fn showing(
+  cells: [Cell],
+  start: Int,
+  end: Int,
+  writer: Writer,
+  changes_nothing: Bool,
+  pair: Pair,
+) -> Int {
+  if not (0 <= start < end <= cells.size) { return 0 }
+  cells[start..end].count(was => shows(was, writer, changes_nothing, pair))
+}
+
+// A store follows the rule for one byte at each of its own bytes. It charges each one that shows
+// waste to its pair and its page, and marks it as affected. It charges and marks nothing else.
 pub spec fn is_store(
   before: Shadow,
   after: Shadow,
@@ -40,6 +54,22 @@ pub spec fn is_store(
       after.ledger.charged_to(pair)
         == before.ledger.charged_to(pair)
           + before.cells[at..at + width].count(was => shows(was, writer, changes_nothing, pair))
+    }
+    and every pair: Pair {
+      every page: u32 {
+        start = max(at, page * page_size)
+        end = min(at + width, (page + 1) * page_size)
+        after.ledger.charged_in(pair, page)
+          == before.ledger.charged_in(pair, page)
+            + showing(before.cells, start, end, writer, changes_nothing, pair)
+      }
+    }
+    and every pair: Pair {
+      every i: Position {
+        after.ledger.marks(pair, i)
+          == (before.ledger.marks(pair, i)
+            or (at <= i < at + width and shows(before.cells[i], writer, changes_nothing, pair)))
+      }
     }
 }
 
