@@ -12,11 +12,18 @@ pub type Position = Int where 0 <= it <= ram_size
 // and if they're silent it was `later`'s.
 pub data Pair { waste: Waste, earlier: Writer, later: Writer }
 
+pub type ByteCount = Int where it >= 0
+
 // One bit for each byte of a page.
 pub type PageBits = [u64; page_size / 64]
 
 // What one pair wasted in one page. A byte that's wasted twice counts twice, but has one bit.
-pub data Patch { pair: Pair, page: u32, bytes: Int = 0, affected: PageBits = [0; page_size / 64] }
+pub data Patch {
+  pair: Pair,
+  page: u32,
+  bytes: ByteCount = 0,
+  affected: PageBits = [0; page_size / 64],
+}
 
 pub spec fn has_bit(word: u64, bit: Int) -> Bool { 0 <= bit < 64 and (word >> bit) % 2 == 1 }
 
@@ -46,16 +53,20 @@ pub fn Ledger.total(self, waste: Waste) -> Int {
   @patches.sum(patch => if patch.pair.waste == waste { patch.bytes } else { 0 })
 }
 
-pub spec fn Ledger.charged_to(self, pair: Pair) -> Int {
-  @patches.sum(patch => if patch.pair == pair { patch.bytes } else { 0 })
+pub spec fn bytes_of_pair(patches: [Patch], pair: Pair) -> Int {
+  patches.sum(patch => if patch.pair == pair { patch.bytes } else { 0 })
 }
+
+pub spec fn bytes_of_kind(patches: [Patch], waste: Waste) -> Int {
+  patches.sum(patch => if patch.pair.waste == waste { patch.bytes } else { 0 })
+}
+
+pub spec fn Ledger.charged_to(self, pair: Pair) -> Int { bytes_of_pair(@patches, pair) }
+
+pub spec fn Ledger.charged_as(self, waste: Waste) -> Int { bytes_of_kind(@patches, waste) }
 
 pub spec fn Ledger.charged_in(self, pair: Pair, page: Int) -> Int {
   @patches.sum(patch => if patch.pair == pair and patch.page == page { patch.bytes } else { 0 })
-}
-
-pub spec fn Ledger.charged_as(self, waste: Waste) -> Int {
-  @patches.sum(patch => if patch.pair.waste == waste { patch.bytes } else { 0 })
 }
 
 pub spec fn Ledger.marks(self, pair: Pair, at: Int) -> Bool {
