@@ -2,8 +2,8 @@
 //
 // Each region has its own window of addresses. The top half of an address numbers the region, from
 // 1, and the bottom half is an offset in it. So an overrun faults and can't land in a neighbor.
-import ./cell { Writer }
-import ./ledger { Position, page_size, ram_size }
+import ./cell { Cell, Writer }
+import ./ledger { Pair, Position, page_size, ram_size }
 import ./shadow { Shadow }
 
 pub type Kind = buffer | device
@@ -15,6 +15,8 @@ pub data Region { name: Text, kind: Kind, size: RegionSize, contents: List<u8> =
 
 // Where a region's bytes are kept.
 pub data Extent { kind: Kind, start: Position, size: RegionSize }
+
+spec fn Extent.end(self) -> Int { @start + @size }
 
 // The access doesn't lie wholly inside one region.
 pub data BadAccess { address: Int, width: Width }
@@ -28,6 +30,22 @@ pub type Memory {
   pub readonly buffer_bytes_stored: Int = 0,
   pub readonly device_bytes_stored: Int = 0,
 }
+  // Each region starts a page, and no two overlap.
+  claim @shadow.cells.size == @bytes.size <= ram_size
+  claim every extent in @extents {
+    extent.start % page_size == 0 and extent.end() <= @bytes.size
+  }
+  claim every j, later in @extents {
+    every i in 0..j { @extents[i].end() <= later.start }
+  }
+  // No byte of a device is ever marked as waste, whichever region a store was aimed at.
+  claim every extent in @extents {
+    every pair: Pair {
+      every at in extent.start..extent.end() {
+        extent.kind is :buffer or not @shadow.ledger.marks(pair, at)
+      }
+    }
+  }
 
 pub fn region_address(index: Size) -> Int { (index + 1) << 32 }
 
@@ -37,11 +55,39 @@ pub fn split_address(address: Int) -> (Int, Int) { ((address >> 32) - 1, address
 // Returns the memory that a region takes up.
 pub fn Region.paged_size(self) -> Int { @size.round_up(page_size) }
 
+// A region starts with its contents, which are preset, and then has blank zeros.
+spec fn is_laid_out(region: Region, extent: Extent, bytes: [u8], cells: [Cell]) -> Bool {
+  extent.kind == region.kind
+    and extent.size == region.size
+    and extent.end() <= bytes.size == cells.size
+    and every at in extent.start..extent.end() {
+      if at - extent.start < region.contents.size {
+        bytes[at] == region.contents[at - extent.start] and cells[at] == cell.preset
+      } else {
+        bytes[at] == 0 and cells[at] == cell.blank
+      }
+    }
+}
+
 // The regions have to fit in `ram_size`.
 pub fn Memory.new(regions: [Region]) -> Memory {
+  claim result.shadow.ledger.patches.is_empty()
+  claim result.buffer_bytes_stored == 0 and result.device_bytes_stored == 0
+  claim result.extents.size == regions.size
+  claim every i, region in regions {
+    is_laid_out(region, result.extents[i], result.bytes, result.shadow.cells)
+  }
+
   size = regions.sum(region => region.paged_size())
   var extents = List<Extent>(), bytes = List.filled(size, u8(0)), shadow = Shadow(size), start = 0
-  for region in regions {
+  for i, region in regions {
+    invariant extents.size == i and start % page_size == 0 and start >= 0
+    invariant shadow.cells.size == size == bytes.size and shadow.ledger.patches.is_empty()
+    invariant every extent in extents { extent.start % page_size == 0 and extent.end() <= start }
+    invariant start == regions[..i].sum(region => region.paged_size())
+    invariant every at in start..size { bytes[at] == 0 and shadow.cells[at] == cell.blank }
+    invariant every k in 0..i { is_laid_out(regions[k], extents[k], bytes, shadow.cells) }
+
     extents.push(Extent { kind: region.kind, start, size: region.size })
     bytes[start..start + region.contents.size].copy_from(region.contents)
     shadow.preset(start, region.contents.size)
@@ -70,6 +116,14 @@ pub inline fn Memory.load(edit self, address: Int, width: Width) -> u64 {
     identical(self, old self)
   }
 
+  claim @bytes == old @bytes and @extents == old @extents
+  claim @buffer_bytes_stored == old @buffer_bytes_stored
+  claim @device_bytes_stored == old @device_bytes_stored
+  claim if succeeds and @extent_at(address) is some(extent) {
+    at = extent.start + address % window_size
+    result == little_endian(@bytes[at..at + width])
+  }
+
   (kind, at) = @locate(address, width)
   if kind is :buffer { @shadow.load(at, width) }
   read_number(@bytes, at, width)
@@ -79,6 +133,14 @@ pub inline fn Memory.load(edit self, address: Int, width: Width) -> u64 {
 pub inline fn Memory.store(edit self, address: Int, width: Width, value: u64, writer: Writer) {
   claim succeeds == (old self).allows(address, width)
   claim if fails { identical(self, old self) }
+
+  // It writes the value's low bytes, and leaves the rest of memory alone.
+  claim @extents == old @extents and @bytes.size == old @bytes.size
+  claim if succeeds and @extent_at(address) is some(extent) {
+    at = extent.start + address % window_size
+    little_endian(@bytes[at..at + width]) == value % (1 << (8 * width))
+      and every i, was in old @bytes { at <= i < at + width or @bytes[i] == was }
+  }
 
   // A write to a device leaves no trace that could be called waste, now or later.
   claim if @extent_at(address) is some(extent) and extent.kind is :device {
