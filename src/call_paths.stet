@@ -20,6 +20,7 @@ pub type CallPaths {
   callees: List<PathId> = [],  // Each node has a block here, with an item for each of its calls.
   next_writer: Int = no_writer + 1,
 }
+  claim @next_writer > no_writer and every node in @nodes { node.first_writer > no_writer }
 
 // There are more stores, over all the paths, than a shadow cell can tell apart.
 pub data TooManyPaths {}

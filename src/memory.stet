@@ -2,7 +2,7 @@
 //
 // Each region has its own window of addresses. The top half of an address numbers the region, from
 // 1, and the bottom half is an offset in it. So an overrun faults and can't land in a neighbor.
-import ./cell { Cell, Writer }
+import ./cell { Cell, Writer, no_writer }
 import ./ledger { Pair, Position, page_size, ram_size }
 import ./shadow { Shadow }
 
@@ -38,6 +38,8 @@ pub type Memory {
   claim every j, later in @extents {
     every i in 0..j { @extents[i].end() <= later.start }
   }
+  // No stored byte is counted twice.
+  claim @shadow.wasted_or_pending() <= @buffer_bytes_stored
   // No byte of a device is ever marked as waste, whichever region a store was aimed at.
   claim every extent in @extents {
     every pair: Pair {
@@ -97,6 +99,11 @@ pub fn Memory.new(regions: [Region]) -> Memory {
   Memory { extents, bytes, shadow }
 }
 
+pub proof fn waste_is_at_most_what_was_stored(memory: Memory) {
+  claim memory.shadow.ledger.charged_as(:dead) + memory.shadow.ledger.charged_as(:silent)
+    <= memory.buffer_bytes_stored
+}
+
 const window_size = 1 << 32
 
 spec fn Memory.extent_at(self, address: Int) -> Extent? {
@@ -131,6 +138,7 @@ pub inline fn Memory.load(edit self, address: Int, width: Width) -> u64 {
 
 // Stores the low `width` bytes of a value.
 pub inline fn Memory.store(edit self, address: Int, width: Width, value: u64, writer: Writer) {
+  proved require writer != no_writer
   claim succeeds == (old self).allows(address, width)
   claim if fails { identical(self, old self) }
 
@@ -140,6 +148,13 @@ pub inline fn Memory.store(edit self, address: Int, width: Width, value: u64, wr
     at = extent.start + address % window_size
     little_endian(@bytes[at..at + width]) == value % (1 << (8 * width))
       and every i, was in old @bytes { at <= i < at + width or @bytes[i] == was }
+  }
+
+  claim if succeeds and @extent_at(address) is some(extent) {
+    @buffer_bytes_stored - old @buffer_bytes_stored
+        == (if extent.kind is :buffer { width } else { 0 })
+      and @device_bytes_stored - old @device_bytes_stored
+        == (if extent.kind is :device { width } else { 0 })
   }
 
   // A write to a device leaves no trace that could be called waste, now or later.

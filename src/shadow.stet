@@ -1,5 +1,5 @@
 // A cell for each byte of RAM. It follows the loads and stores, and charges waste to a ledger.
-import ./cell { Cell, Waste, Writer }
+import ./cell { Cell, Waste, Writer, no_writer }
 import ./ledger { Ledger, Pair, Position, page_size }
 
 pub type Shadow { pub readonly cells: List<Cell>, pub readonly ledger: Ledger }
@@ -8,9 +8,15 @@ pub fn Shadow.new(size: Position) -> Shadow {
   Shadow { cells: List.filled(size, cell.blank), ledger: Ledger() }
 }
 
+// Counts the stored bytes that have been called waste, and those that still could be.
+pub spec fn Shadow.wasted_or_pending(self) -> Int {
+  @ledger.charged_as(:dead) + @ledger.charged_as(:silent) + @cells.count(cell => cell.is_pending())
+}
+
 // A load marks just its own bytes as read, and charges nothing.
 pub spec fn is_load(before: Shadow, after: Shadow, at: Int, width: Int) -> Bool {
   identical(after.ledger, before.ledger)
+    and after.wasted_or_pending() <= before.wasted_or_pending()
     and after.cells.size == before.cells.size
     and every i, was in before.cells {
       after.cells[i] == if at <= i < at + width { was.after_load() } else { was }
@@ -36,6 +42,7 @@ spec fn showing(
 
 // A store follows the rule for one byte at each of its own bytes. It charges each one that shows
 // waste to its pair and its page, and marks it as affected. It charges and marks nothing else.
+// Each byte that it writes is counted once: as silent now, or as pending until it's read or dead.
 pub spec fn is_store(
   before: Shadow,
   after: Shadow,
@@ -50,6 +57,7 @@ pub spec fn is_store(
       after.cells[i]
         == if at <= i < at + width { was.after_store(writer, changes_nothing) } else { was }
     }
+    and after.wasted_or_pending() == before.wasted_or_pending() + width
     and every pair: Pair {
       after.ledger.charged_to(pair)
         == before.ledger.charged_to(pair)
@@ -94,6 +102,7 @@ pub inline fn Shadow.store(
   changes_nothing: Bool,
 ) {
   require 1 <= width <= 8, at + width <= @cells.size
+  proved require writer != no_writer
   claim is_store(old self, self, at, width, writer, changes_nothing)
 
   // Bytes are usually overwritten in the groups that they were written in, so one decision does
@@ -116,6 +125,7 @@ fn Shadow.store_over_mixed_cells(
   changes_nothing: Bool,
 ) {
   require 1 <= width <= 8, at + width <= @cells.size
+  proved require writer != no_writer
   claim is_store(old self, self, at, width, writer, changes_nothing)
 
   for i in 0..width {
@@ -135,6 +145,7 @@ inline fn Shadow.store_over_equal_cells(
 ) {
   require 1 <= width <= 8, at + width <= @cells.size
   proved require every i in at..at + width { @cells[i] == @cells[at] }
+  proved require writer != no_writer
   claim is_store(old self, self, at, width, writer, changes_nothing)
 
   before = @cells[at]
