@@ -1,4 +1,5 @@
 // The shadow of one byte of memory, and the rule that says when a store to that byte shows waste.
+part cell_history
 
 pub const max_writer = 0x7fff_ffff
 
