@@ -1,4 +1,6 @@
 // Turns assembly text into a Program, or finds a mistake in it. README.md describes the language.
+part assembler_rules
+
 import scan { Scanner }
 import ./ledger { ram_size }
 import ./memory { Kind, Region, RegionSize }
@@ -26,8 +28,12 @@ type Assembler {
 const ops = Map.of(Op.all, op => (Text(op.mnemonic), op))
 
 pub fn assemble(source: Str) -> Program {
+  claim if succeeds { result.is_well_formed() }
+
   var assembler = Assembler {}
   for text in source.trim_prefix("\u{feff}").lines() {
+    invariant assembler.is_sound() and has_no_line_after(assembler.output, assembler.line_number)
+
     assembler.line_number += 1
     assembler.read_line(text) catch scan.ParseError(e) {
       fail Mistake { line: assembler.line_number, column: e.column, message: e.message }
@@ -42,8 +48,13 @@ pub fn assemble(source: Str) -> Program {
 }
 
 fn Assembler.read_line(edit self, text: Str) {
+  proved require @is_sound() and has_no_line_after(@output, @line_number - 1)
+  claim if succeeds { @is_sound() and has_no_line_after(@output, @line_number) }
+
   var line = operands.scanner(text)
   while line.skip_to_token() is not none {
+    invariant @is_sound() and has_no_line_after(@output, @line_number - 1)
+
     start = line.offset()
     word = operands.name(edit line)
     if line.eat(":") {
@@ -70,6 +81,7 @@ fn Assembler.read_line(edit self, text: Str) {
     }
 
     if line.skip_to_token() is not none { fail line.error("expected the end of the line") }
+    return
   }
 }
 
@@ -81,6 +93,13 @@ fn Assembler.new_symbol(self, edit line: Scanner) -> Text {
 }
 
 fn Assembler.read_region(edit self, edit line: Scanner, kind: Kind, has_contents: Bool) {
+  claim identical(self, Assembler {
+    ..old self,
+    output: Program { ..old @output, regions: @output.regions },
+    symbols: @symbols,
+    memory_used: @memory_used,
+  })
+
   name = @new_symbol(edit line)
   start = operands.token_start(edit line)
   contents = if has_contents { operands.bytes(edit line, @symbols) } else { List<u8>() }
@@ -102,6 +121,9 @@ fn Assembler.read_region(edit self, edit line: Scanner, kind: Kind, has_contents
 }
 
 fn Assembler.read_function(edit self, edit line: Scanner) {
+  proved require @is_sound() and has_no_line_after(@output, @line_number)
+  claim if succeeds { @is_sound() and has_no_line_after(@output, @line_number) }
+
   @finish_function()
   start = operands.token_start(edit line)
   name = operands.name(edit line)
@@ -114,6 +136,15 @@ fn Assembler.read_function(edit self, edit line: Scanner) {
 // The machine relies on these checks. Control can only leave a function by a call or a return, so
 // it always knows which function it's in.
 fn Assembler.finish_function(edit self) {
+  proved require @is_sound()
+  claim @output.functions == old @output.functions and @output.lines == old @output.lines
+  claim @line_number == old @line_number
+  claim if succeeds {
+    @output.has_sites() and @has_calls() and @has_closed(@output.functions.size)
+  }
+
+  claim if succeeds { @jumps.is_empty() and @labels.is_empty() }
+
   function = @output.functions.last() else return
   body = @output.code[function.entry..]
   is_closed = body.last() is some(last) and last.op is :leave | :jump | :halt
@@ -128,7 +159,11 @@ fn Assembler.finish_function(edit self) {
 }
 
 fn resolve(edit code: [Instruction], references: [Reference], known: Map<Text, Size>, noun: Str) {
-  for reference in references {
+  claim if succeeds { is_resolved(old code, code, references, known) }
+
+  for i, reference in references {
+    invariant is_resolved(old code, code, references[..i], known)
+
     message = "{reference.name} isn't a {noun}"
     target = known.get(reference.name)
       else fail Mistake { line: reference.line, column: reference.column, message }
@@ -137,8 +172,38 @@ fn resolve(edit code: [Instruction], references: [Reference], known: Map<Text, S
 }
 
 fn Assembler.read_instruction(edit self, edit line: Scanner, op: Op) {
+  proved require @is_sound() and has_no_line_after(@output, @line_number - 1)
+  proved require not @output.functions.is_empty()
+  claim if succeeds { @is_sound() and has_no_line_after(@output, @line_number) }
+
+  var instruction = @read_operands(edit line, op)
+  edit function = @output.functions[@output.functions.size - 1]
+  if op.form is :store | :push {
+    instruction.site = u32(function.store_lines.size)
+    function.store_lines.push(@line_number)
+  } else if op.form is :call {
+    instruction.site = u32(function.call_lines.size)
+    function.call_lines.push(@line_number)
+  }
+
+  @output.code.push(instruction)
+  @output.lines.push(@line_number)
+}
+
+fn Assembler.read_operands(edit self, edit line: Scanner, op: Op) -> Instruction {
+  claim identical(self, Assembler { ..old self, jumps: @jumps, calls: @calls })
+  claim if succeeds {
+    result.op == op
+      and is_noted(old @jumps, @jumps, op.form is :jump | :branch, @output.code.size)
+      and is_noted(old @calls, @calls, op.form is :call, @output.code.size)
+  }
+
   var instruction = Instruction { op }
   for i, operand in operands_of(op) {
+    invariant instruction.op == op
+    invariant is_noted(old @jumps, @jumps, operands_of(op)[..i].has(:label), @output.code.size)
+    invariant is_noted(old @calls, @calls, operands_of(op)[..i].has(:function), @output.code.size)
+
     if i > 0 { line.expect_token(",") }
     match operand {
       :destination => instruction.destination = operands.register(edit line)
@@ -157,17 +222,7 @@ fn Assembler.read_instruction(edit self, edit line: Scanner, op: Op) {
     }
   }
 
-  edit function = @output.functions[@output.functions.size - 1]
-  if op.form is :store | :push {
-    instruction.site = u32(function.store_lines.size)
-    function.store_lines.push(@line_number)
-  } else if op.form is :call {
-    instruction.site = u32(function.call_lines.size)
-    function.call_lines.push(@line_number)
-  }
-
-  @output.code.push(instruction)
-  @output.lines.push(@line_number)
+  instruction
 }
 
 fn Assembler.read_reference(self, edit line: Scanner) -> Reference {

@@ -80,3 +80,51 @@ pub data Program {
   main: Size = 0,
   regions: List<Region> = [],
 }
+
+// A function's instructions run up to the next one's.
+pub spec fn Program.end_of(self, function: Int) -> Int {
+  if @functions.get(function + 1) is some(next) { next.entry } else { @code.size }
+}
+
+pub spec fn rises(lines: [Int]) -> Bool {
+  every j in 0..lines.size {
+    every i in 0..j { lines[i] < lines[j] }
+  }
+}
+
+// A store's or a call's site leads back to its own line.
+pub spec fn Function.has_site(self, instruction: Instruction, line: Int) -> Bool {
+  match instruction.op.form {
+    :store | :push => @store_lines.get(instruction.site) == line
+    :call => @call_lines.get(instruction.site) == line
+    else => true
+  }
+}
+
+// No line has two instructions, so no two stores or calls of a function share a site.
+pub spec fn Program.has_sites(self) -> Bool {
+  @lines.size == @code.size and rises(@lines) and every f, function in @functions {
+    function.entry <= @end_of(f) <= @code.size
+      and rises(function.call_lines)
+      and every at in function.entry..@end_of(f) { function.has_site(@code[at], @lines[at]) }
+  }
+}
+
+// Control can't run off the end of these instructions, or jump out of them.
+pub spec fn is_closed(code: [Instruction], entry: Int, end: Int) -> Bool {
+  0 <= entry < end <= code.size
+    and code[end - 1].op is :leave | :jump | :halt
+    and every at in entry..end {
+      code[at].op.form is not :jump | :branch or entry <= code[at].target < end
+    }
+}
+
+// What the machine relies on to know which function it's in, and which store it's making.
+pub spec fn Program.is_well_formed(self) -> Bool {
+  @main < @functions.size
+    and @has_sites()
+    and every f, function in @functions { is_closed(@code, function.entry, @end_of(f)) }
+    and every instruction in @code {
+      instruction.op is not :call or instruction.target < @functions.size
+    }
+}
