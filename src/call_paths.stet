@@ -12,63 +12,230 @@ pub type PathId = u32
 pub const root: PathId = 0
 
 // A line is enough to tell calls apart, since it holds at most one instruction.
-data Node { function: u32, parent: PathId, call_line: Int, first_writer: Int, first_callee: Size }
+pub data Node {
+  function: u32,
+  parent: PathId,
+  call_line: Int,
+  first_writer: Int,
+  first_callee: Size,
+}
 
 pub type CallPaths {
-  functions: List<Function>,
-  nodes: List<Node> = [],
-  callees: List<PathId> = [],  // Each node has a block here, with an item for each of its calls.
-  next_writer: Int = no_writer + 1,
+  pub readonly functions: List<Function>,
+  pub readonly nodes: List<Node>,
+  callees: List<PathId>,  // Each node has a block here, with an item for each of its calls.
+  next_writer: Int,
+  // What each node stands for: the lines of the calls that lead to it from main.
+  pub readonly calls: ProofOnly<List<List<Int>>>,
 }
-  claim @next_writer > no_writer and every node in @nodes { node.first_writer > no_writer }
+  claim every function in @functions { program.rises(function.call_lines) }
+  claim 0 < @nodes.size <= 1 << 32 and @calls.size == @nodes.size and @calls[root].is_empty()
+  claim no_writer < @next_writer <= max_writer + 1
+  // Each node has its own block of writers, and its own block of callees.
+  claim every node in @nodes {
+    node.function < @functions.size
+      and no_writer < node.first_writer
+      and node.writers_end(@functions) <= @next_writer
+      and node.callees_end(@functions) <= @callees.size
+  }
+  claim every j, later in @nodes {
+    every i in 0..j {
+      @nodes[i].writers_end(@functions) <= later.first_writer
+        and @nodes[i].callees_end(@functions) <= later.first_callee
+    }
+  }
+  // A node's path is its parent's and one more call.
+  claim every id in 1..@nodes.size {
+    @nodes[id].parent < id and @calls[id] == @calls[@nodes[id].parent] + [@nodes[id].call_line]
+  }
+  // No path has two nodes, since the call that added a node remembers it.
+  claim every j, path in @calls {
+    every i in 0..j { @calls[i] != path }
+  }
+  claim every id in 1..@nodes.size {
+    parent = @nodes[@nodes[id].parent]
+    every site, line in @functions[parent.function].call_lines {
+      line != @nodes[id].call_line or @callees[parent.first_callee + site] == id
+    }
+  }
+  // A callee that's remembered is the path that its call leads to.
+  claim every id, node in @nodes {
+    every site, line in @functions[node.function].call_lines {
+      callee = @callees[node.first_callee + site]
+      callee == root or (callee < @nodes.size and leads_to(@calls[id], line, @calls[callee]))
+    }
+  }
+
+spec fn Node.writers_end(self, functions: [Function]) -> Int {
+  @first_writer + (functions.get(@function)?.store_lines.size else 0)
+}
+
+spec fn Node.callees_end(self, functions: [Function]) -> Int {
+  @first_callee + (functions.get(@function)?.call_lines.size else 0)
+}
+
+// A call adds its line to the path, or if the path has that line already, goes back to it.
+pub spec fn leads_to(before: [Int], line: Int, after: [Int]) -> Bool {
+  if not before.has(line) { return after == before + [line] }
+  after.is_prefix_of(before) and after.last() == line
+}
 
 // There are more stores, over all the paths, than a shadow cell can tell apart.
 pub data TooManyPaths {}
 
 pub fn CallPaths.new(functions: [Function], main: Size) -> CallPaths {
-  var paths = CallPaths { functions: copy functions }
-  _ = paths.add_node(u32(main), root, 0)
-  paths
+  proved require main < functions.size
+  proved require every function in functions { program.rises(function.call_lines) }
+  claim if succeeds {
+    result.functions == functions and result.nodes.size == 1 and result.nodes[root].function == main
+  }
+
+  node = Node {
+    function: u32(main),
+    parent: root,
+    call_line: 0,
+    first_writer: no_writer + 1,
+    first_callee: 0,
+  }
+
+  if functions[main].store_lines.size > max_writer { fail TooManyPaths {} }
+  CallPaths {
+    functions: copy functions,
+    nodes: [node],
+    callees: List.filled(functions[main].call_lines.size, root),
+    next_writer: node.first_writer + functions[main].store_lines.size,
+    calls: proof_only([[]]),
+  }
 }
 
-// A store's writer is this plus its site.
-pub inline fn CallPaths.first_writer(self, path: PathId) -> Int { @nodes[path].first_writer }
+// The function that a path ends in.
+pub spec fn CallPaths.function_of(self, path: Int) -> Function? {
+  @functions.get((try @nodes.get(path)).function)
+}
+
+// The line of a store, if the path exists and its function has that site.
+pub spec fn CallPaths.store_line(self, path: Int, site: Int) -> Int? {
+  (try @function_of(path)).store_lines.get(site)
+}
+
+pub spec fn CallPaths.call_line(self, path: Int, site: Int) -> Int? {
+  (try @function_of(path)).call_lines.get(site)
+}
+
+// Says whether a writer stands for the store on this line, reached by this path.
+pub spec fn CallPaths.stands_for(self, writer: Int, path: Int, line: Int) -> Bool {
+  @nodes.get(path) is some(node) and @store_line(path, writer - node.first_writer) == line
+}
+
+// A writer stands for just one store on one path, so no two of them share it.
+pub proof fn no_two_stores_share_a_writer(
+  paths: CallPaths,
+  writer: Int,
+  one: (PathId, Int),
+  other: (PathId, Int),
+) {
+  require paths.stands_for(writer, one.0, one.1), paths.stands_for(writer, other.0, other.1)
+
+  claim one == other and no_writer < writer <= max_writer
+}
+
+// Paths are only ever added, so a writer goes on standing for the same store.
+pub spec fn CallPaths.extends(self, earlier: CallPaths) -> Bool {
+  @functions == earlier.functions
+    and earlier.nodes.is_prefix_of(@nodes)
+    and earlier.calls.is_prefix_of(@calls)
+}
+
+pub inline fn CallPaths.writer(self, path: PathId, site: u32) -> Writer {
+  proved require @store_line(path, site) is not none
+  claim @store_line(path, site) is some(line) and @stands_for(result, path, line)
+
+  u32(@nodes[path].first_writer + site)
+}
 
 // Returns the path that's reached by making a call on `caller`.
 pub inline fn CallPaths.enter(edit self, caller: PathId, site: u32, function: u32) -> PathId {
+  proved require @call_line(caller, site) is not none and function < @functions.size
+  claim if succeeds { is_entry(old self, self, caller, site, function, result) }
+  claim if fails { identical(self, old self) }
+
   slot = @nodes[caller].first_callee + site
-  if @callees[slot] == root { @callees[slot] = @first_entry(caller, site, function) }
+  if @callees[slot] == root { return @first_entry(caller, site, function) }
   @callees[slot]
+}
+
+// The path that's entered is the one that the call leads to, and no other is added.
+pub spec fn is_entry(
+  before: CallPaths,
+  after: CallPaths,
+  caller: PathId,
+  site: u32,
+  function: u32,
+  entered: PathId,
+) -> Bool {
+  line = before.call_line(caller, site) else return false
+  after.extends(before)
+    and root < entered < after.nodes.size
+    and after.nodes[entered].call_line == line
+    and leads_to(before.calls[caller], line, after.calls[entered])
+    and every id in before.nodes.size..after.nodes.size {
+      id == entered and after.nodes[id].function == function
+    }
 }
 
 // A call that's already on the path goes back to the node that it led to before. Otherwise a
 // recursive function would have its waste spread over as many paths as it has calls.
 fn CallPaths.first_entry(edit self, caller: PathId, site: u32, function: u32) -> PathId {
+  proved require @call_line(caller, site) is not none and function < @functions.size
+  proved require @callees[@nodes[caller].first_callee + site] == root
+  claim if succeeds { is_entry(old self, self, caller, site, function, result) }
+  claim if fails { identical(self, old self) }
+
   call_line = @functions[@nodes[caller].function].call_lines[site]
-  var ancestor = caller
-  while ancestor != root {
-    if @nodes[ancestor].call_line == call_line { return ancestor }
-    ancestor = @nodes[ancestor].parent
+  slot = @nodes[caller].first_callee + site
+  if @find_on_path(caller, call_line) is some(ancestor) {
+    @callees[slot] = ancestor
+    return ancestor
   }
 
-  @add_node(function, caller, call_line)
-}
-
-fn CallPaths.add_node(edit self, function: u32, parent: PathId, call_line: Int) -> PathId {
   store_count = @functions[function].store_lines.size
   if @next_writer + store_count - 1 > max_writer { fail TooManyPaths {} }
   id = u32.of(@nodes.size) else fail TooManyPaths {}
+  prove every path in @calls { path != @calls[caller] + [call_line] }
   @nodes.push(Node {
     function,
-    parent,
+    parent: caller,
     call_line,
     first_writer: @next_writer,
     first_callee: @callees.size,
   })
 
+  @calls = proof_only(@calls + [@calls[caller] + [call_line]])
   @next_writer += store_count
   @callees.grow_by(@functions[function].call_lines.size, root)
+  @callees[slot] = id
   id
+}
+
+fn CallPaths.find_on_path(self, path: PathId, call_line: Int) -> PathId? {
+  proved require path < @nodes.size
+  claim (result is not none) == @calls[path].has(call_line)
+  claim if result is some(found) {
+    root < found <= path
+      and @nodes[found].call_line == call_line
+      and @calls[found].is_prefix_of(@calls[path])
+  }
+
+  var ancestor = path
+  while ancestor != root {
+    invariant ancestor <= path and @calls[ancestor].is_prefix_of(@calls[path])
+    invariant every i in @calls[ancestor].size..@calls[path].size { @calls[path][i] != call_line }
+
+    if @nodes[ancestor].call_line == call_line { return ancestor }
+    ancestor = @nodes[ancestor].parent
+  }
+
+  none
 }
 
 // Describes a line that's reached by a path, as in "main:12 > draw:30 > clear:41".
@@ -84,9 +251,16 @@ pub fn CallPaths.describe(self, path: PathId, line: Int) -> Text {
 
 pub fn CallPaths.describe_writer(self, writer: Writer) -> Text {
   if writer == no_writer { return "(initial value)" }
+  (path, line) = @store_of(writer)
+  @describe(path, line)
+}
+
+// Returns the path and the line of the store that a writer stands for.
+fn CallPaths.store_of(self, writer: Writer) -> (PathId, Int) {
+  claim @stands_for(writer, result.0, result.1)
 
   // A node with no stores shares its first writer with the next, so the last match is the owner.
   path = @nodes.partition_point(node => node.first_writer <= writer) - 1
   owner = @nodes[path]
-  @describe(u32(path), @functions[owner.function].store_lines[writer - owner.first_writer])
+  (u32(path), @functions[owner.function].store_lines[writer - owner.first_writer])
 }

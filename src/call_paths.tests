@@ -12,8 +12,8 @@ fn sample_paths() -> CallPaths {
   CallPaths(functions, main_function)
 }
 
-fn CallPaths.store_text(self, path: PathId, site: Int) -> Text {
-  @describe_writer(u32(@first_writer(path) + site))
+fn CallPaths.store_text(self, path: PathId, site: u32) -> Text {
+  @describe_writer(@writer(path, site))
 }
 
 test "one store has a writer for each path that reaches it" {

@@ -152,6 +152,6 @@ inline fn Machine.load(edit self, address: Int, width: Width) -> Int {
 }
 
 inline fn Machine.store(edit self, address: Int, width: Width, value: Int, site: u32) {
-  @memory.store(address, width, u64.wrap(value), u32(@paths.first_writer(@path) + site))
+  @memory.store(address, width, u64.wrap(value), @paths.writer(@path, site))
   if address == @console_address { @printed.push(u8.wrap(value)) }
 }
