@@ -1,16 +1,19 @@
 // Runs a program, and tells memory which store on which call path makes each write.
+part machine_rules
+
 import ./call_paths { CallPaths, PathId, TooManyPaths }
+import ./cell { Writer }
 import ./memory { BadAccess, Memory, Width }
 import ./operands { stack_pointer, zero_register }
-import ./program { Instruction, Program }
+import ./program { Instruction, Op, Program }
 
 pub const max_call_depth = 65_536
 
 pub type Fault = bad_access(BadAccess) | division_by_zero | calls_too_deep | too_many_paths
 pub type State = running | finished | faulted(Fault)
 
-// Where to go back to after a call. These are kept outside memory, where no store can reach them.
-data Return { at: Size, path: PathId }
+// An instruction, and the call path that it's reached by.
+data Point { at: Size, path: PathId }
 
 pub type Machine {
   pub readonly program: Program,
@@ -19,14 +22,21 @@ pub type Machine {
   pub readonly state: State = :running,
   pub readonly steps: Int = 0,
   registers: [Int; zero_register + 1] = [0; zero_register + 1],
-  next: Size,  // After a fault, this is the instruction that caused it.
-  path: PathId = call_paths.root,
-  returns: List<Return> = [],
+  next: Point,                // After a fault, this is the instruction that caused it.
+  returns: List<Point> = [],  // These are kept outside memory, where no store can reach them.
   console_address: Int?,
   printed: List<u8> = [],
 }
+  claim @program.is_well_formed() and @paths.functions == @program.functions
+  claim follows_calls(@paths, @program)
+  // The machine is always in the function that its call path ends in, and returns to such a point.
+  claim is_on_path(@next, @paths, @program)
+  claim every back in @returns { is_on_path(back, @paths, @program) }
 
 pub fn Machine.new(take program: Program) -> Machine {
+  proved require program.is_well_formed()
+  claim result.next.path == call_paths.root and result.returns.is_empty()
+
   console =
     program.regions.find_where(region => region.kind is :device and region.name == "console")
   paths = CallPaths(program.functions, program.main) catch _ {
@@ -36,7 +46,7 @@ pub fn Machine.new(take program: Program) -> Machine {
   Machine {
     memory: Memory(program.regions),
     paths,
-    next: program.functions[program.main].entry,
+    next: Point { at: program.functions[program.main].entry, path: call_paths.root },
     console_address: console.map(index => memory.region_address(index)),
     program,
   }
@@ -46,17 +56,18 @@ pub fn Machine.new(take program: Program) -> Machine {
 pub fn Machine.take_printed(edit self) -> List<u8> { @printed.take() }
 
 // Describes the next instruction by its call path.
-pub fn Machine.place(self) -> Text { @paths.describe(@path, @program.lines[@next]) }
+pub fn Machine.place(self) -> Text { @paths.describe(@next.path, @program.lines[@next.at]) }
 
 // Runs until the program ends, or for `max_steps` more instructions.
 pub fn Machine.run(edit self, max_steps: Size) {
   if @state is not :running { return }
-  var at = @next, left = max_steps
+  var here = @next, left = max_steps
   {
     while left > 0 {
-      instruction = @program.code[at]
+      invariant is_on_path(here, @paths, @program)
+
       left -= 1
-      at = @execute(instruction, at) else {
+      here = @execute(here) else {
         @state = :finished
         break
       }
@@ -70,12 +81,21 @@ pub fn Machine.run(edit self, max_steps: Size) {
     })
   }
 
-  @next = at
+  @next = here
   @steps += max_steps - left
 }
 
 // Returns the instruction to run next, or none if the program has ended.
-inline fn Machine.execute(edit self, instruction: Instruction, at: Size) -> Size? {
+inline fn Machine.execute(edit self, here: Point) -> Point? {
+  proved require is_on_path(here, @paths, @program)
+  claim @program == old @program and @paths.extends(old @paths)
+  claim if fails { identical(self, old self) }
+  claim if succeeds { makes_its_own_access(old self, self, here) }
+  claim if succeeds { follows_its_path(old self, self, here, result) }
+  claim if succeeds and result is some(next) { is_on_path(next, @paths, @program) }
+
+  Point { at, path } = here
+  instruction = @program.code[at]
   left = @registers[instruction.left]
   value = @registers[instruction.source] +% instruction.constant
   to = instruction.destination
@@ -97,13 +117,13 @@ inline fn Machine.execute(edit self, instruction: Instruction, at: Size) -> Size
     :load2 => @registers[to] = @load(@address(instruction), 2)
     :load4 => @registers[to] = @load(@address(instruction), 4)
     :load8 => @registers[to] = @load(@address(instruction), 8)
-    :store1 => @store(@address(instruction), 1, value, instruction.site)
-    :store2 => @store(@address(instruction), 2, value, instruction.site)
-    :store4 => @store(@address(instruction), 4, value, instruction.site)
-    :store8 => @store(@address(instruction), 8, value, instruction.site)
+    :store1 => @store(@address(instruction), 1, value, path, instruction.site)
+    :store2 => @store(@address(instruction), 2, value, path, instruction.site)
+    :store4 => @store(@address(instruction), 4, value, path, instruction.site)
+    :store8 => @store(@address(instruction), 8, value, path, instruction.site)
     :push => {
       top = @registers[stack_pointer] -% 8
-      @store(top, 8, value, instruction.site)
+      @store(top, 8, value, path, instruction.site)
       @registers[stack_pointer] = top
     }
     :pop => {
@@ -112,29 +132,24 @@ inline fn Machine.execute(edit self, instruction: Instruction, at: Size) -> Size
       @registers[stack_pointer] = top +% 8
       @registers[to] = popped
     }
-    :jump => return target
-    :if_equal => if left == value { return target }
-    :if_unequal => if left != value { return target }
-    :if_less => if left < value { return target }
-    :if_at_most => if left <= value { return target }
-    :if_greater => if left > value { return target }
-    :if_at_least => if left >= value { return target }
+    :jump => return Point { at: target, path }
+    :if_equal => if left == value { return Point { at: target, path } }
+    :if_unequal => if left != value { return Point { at: target, path } }
+    :if_less => if left < value { return Point { at: target, path } }
+    :if_at_most => if left <= value { return Point { at: target, path } }
+    :if_greater => if left > value { return Point { at: target, path } }
+    :if_at_least => if left >= value { return Point { at: target, path } }
     :call => {
       if @returns.size == max_call_depth { fail Fault.calls_too_deep }
-      callee = @paths.enter(@path, instruction.site, target)
-      @returns.push(Return { at: at + 1, path: @path })
-      @path = callee
-      return @program.functions[target].entry
+      callee = @paths.enter(path, instruction.site, target)
+      @returns.push(Point { at: at + 1, path })
+      return Point { at: @program.functions[target].entry, path: callee }
     }
-    :leave => {
-      back = try @returns.pop()
-      @path = back.path
-      return back.at
-    }
+    :leave => return @returns.pop()
     :halt => return none
   }
 
-  at + 1
+  Point { at: at + 1, path }
 }
 
 // Rounds toward zero. The one quotient that doesn't fit wraps, like the machine's other arithmetic.
@@ -151,7 +166,16 @@ inline fn Machine.load(edit self, address: Int, width: Width) -> Int {
   Int.wrap(@memory.load(address, width))
 }
 
-inline fn Machine.store(edit self, address: Int, width: Width, value: Int, site: u32) {
-  @memory.store(address, width, u64.wrap(value), @paths.writer(@path, site))
+inline fn Machine.store(
+  edit self,
+  address: Int,
+  width: Width,
+  value: Int,
+  path: PathId,
+  site: u32,
+) {
+  proved require @paths.store_line(path, site) is not none
+
+  @memory.store(address, width, u64.wrap(value), @paths.writer(path, site))
   if address == @console_address { @printed.push(u8.wrap(value)) }
 }

@@ -114,22 +114,62 @@ spec fn Memory.allows(self, address: Int, width: Int) -> Bool {
   @extent_at(address) is some(extent) and address % window_size + width <= extent.size
 }
 
+// A load reads a little-endian number, and changes nothing but a buffer's shadow.
+pub spec fn is_load(before: Memory, after: Memory, address: Int, width: Int, number: Int) -> Bool {
+  extent = before.extent_at(address) else return false
+  at = extent.start + address % window_size
+  before.allows(address, width)
+    and number == little_endian(before.bytes[at..at + width])
+    and after.extents == before.extents
+    and after.bytes == before.bytes
+    and after.buffer_bytes_stored == before.buffer_bytes_stored
+    and after.device_bytes_stored == before.device_bytes_stored
+    and match extent.kind {
+      :buffer => shadow.is_load(before.shadow, after.shadow, at, width)
+      :device => identical(after, before)
+    }
+}
+
+// A store writes a value's low bytes, and leaves the rest of memory alone.
+pub spec fn is_store(
+  before: Memory,
+  after: Memory,
+  address: Int,
+  width: Width,
+  value: u64,
+  writer: Writer,
+) -> Bool {
+  extent = before.extent_at(address) else return false
+  at = extent.start + address % window_size
+  before.allows(address, width)
+    and after.extents == before.extents
+    and after.bytes.size == before.bytes.size
+    and little_endian(after.bytes[at..at + width]) == value % (1 << (8 * width))
+    and every i, was in before.bytes { at <= i < at + width or after.bytes[i] == was }
+    and match extent.kind {
+      // The shadow is told that a store changes nothing exactly if all of memory stays the same.
+      :buffer => shadow.is_store(
+        before.shadow,
+        after.shadow,
+        at,
+        width,
+        writer,
+        after.bytes == before.bytes,
+      )
+        and after.buffer_bytes_stored == before.buffer_bytes_stored + width
+        and after.device_bytes_stored == before.device_bytes_stored
+      // A write to a device leaves no trace that could be called waste, now or later.
+      :device => identical(after.shadow, before.shadow)
+        and after.buffer_bytes_stored == before.buffer_bytes_stored
+        and after.device_bytes_stored == before.device_bytes_stored + width
+    }
+}
+
 // Numbers are little-endian, and a narrow one is extended with zeros.
 pub inline fn Memory.load(edit self, address: Int, width: Width) -> u64 {
   claim succeeds == (old self).allows(address, width)
-  claim if succeeds and @extent_at(address) is some(extent) and extent.kind is :buffer {
-    shadow.is_load(old @shadow, @shadow, extent.start + address % window_size, width)
-  } else {
-    identical(self, old self)
-  }
-
-  claim @bytes == old @bytes and @extents == old @extents
-  claim @buffer_bytes_stored == old @buffer_bytes_stored
-  claim @device_bytes_stored == old @device_bytes_stored
-  claim if succeeds and @extent_at(address) is some(extent) {
-    at = extent.start + address % window_size
-    result == little_endian(@bytes[at..at + width])
-  }
+  claim if fails { identical(self, old self) }
+  claim if succeeds { is_load(old self, self, address, width, result) }
 
   (kind, at) = @locate(address, width)
   if kind is :buffer { @shadow.load(at, width) }
@@ -141,36 +181,14 @@ pub inline fn Memory.store(edit self, address: Int, width: Width, value: u64, wr
   proved require writer != no_writer
   claim succeeds == (old self).allows(address, width)
   claim if fails { identical(self, old self) }
-
-  // It writes the value's low bytes, and leaves the rest of memory alone.
-  claim @extents == old @extents and @bytes.size == old @bytes.size
-  claim if succeeds and @extent_at(address) is some(extent) {
-    at = extent.start + address % window_size
-    little_endian(@bytes[at..at + width]) == value % (1 << (8 * width))
-      and every i, was in old @bytes { at <= i < at + width or @bytes[i] == was }
-  }
-
-  claim if succeeds and @extent_at(address) is some(extent) {
-    @buffer_bytes_stored - old @buffer_bytes_stored
-        == (if extent.kind is :buffer { width } else { 0 })
-      and @device_bytes_stored - old @device_bytes_stored
-        == (if extent.kind is :device { width } else { 0 })
-  }
-
-  // A write to a device leaves no trace that could be called waste, now or later.
-  claim if @extent_at(address) is some(extent) and extent.kind is :device {
-    identical(@shadow, old @shadow)
-  }
-
-  // The shadow is told that a store changes nothing exactly if all of memory stays the same.
-  claim if succeeds and @extent_at(address) is some(extent) and extent.kind is :buffer {
-    at = extent.start + address % window_size
-    shadow.is_store(old @shadow, @shadow, at, width, writer, @bytes == old @bytes)
-  }
+  claim if succeeds { is_store(old self, self, address, width, value, writer) }
 
   (kind, at) = @locate(address, width)
   before = read_number(@bytes, at, width)
   write_number(edit @bytes, at, width, value)
+
+  // Comparing the two numbers is enough to tell whether any byte of memory changed.
+  prove (read_number(@bytes, at, width) == before) == (@bytes == old @bytes)
   match kind {
     :buffer => {
       @buffer_bytes_stored += width
@@ -188,6 +206,8 @@ inline fn Memory.locate(self, address: Int, width: Width) -> (Kind, Position) {
 }
 
 inline fn read_number(bytes: [u8], at: Position, width: Width) -> u64 {
+  claim result == little_endian(bytes[at..at + width])
+
   match width {
     1 => u64(bytes[at])
     2 => u64(bytes.load_le16(at))
@@ -197,6 +217,9 @@ inline fn read_number(bytes: [u8], at: Position, width: Width) -> u64 {
 }
 
 inline fn write_number(edit bytes: [u8], at: Position, width: Width, value: u64) {
+  claim little_endian(bytes[at..at + width]) == value % (1 << (8 * width))
+  claim every i, was in old bytes { at <= i < at + width or bytes[i] == was }
+
   match width {
     1 => bytes[at] = u8.wrap(value)
     2 => bytes.store_le16(at, u16.wrap(value))
