@@ -14,6 +14,13 @@ pub data Pair { waste: Waste, earlier: Writer, later: Writer }
 
 pub type ByteCount = Int where it >= 0
 
+// A run would take centuries to fill a count. This is named so that claims can leave it out.
+pub fn count_is_full() -> never { panic("a count has passed 2^63") }
+
+pub inline fn add_to_count(count: Int, more: Int) -> Int {
+  count.checked_add(more) else count_is_full()
+}
+
 // One bit for each byte of a page.
 pub type PageBits = [u64; page_size / 64]
 
@@ -123,7 +130,7 @@ inline fn Ledger.charge_in_word(edit self, pair: Pair, at: Position, count: Int)
 
   found = @find_patch(pair, u32(at / page_size))
   edit patch = @patches[found]
-  patch.bytes += count
+  patch.bytes = add_to_count(patch.bytes, count)
   edit word = patch.affected[at % page_size / 64]
   word = with_bits(word, at % 64, count)
 }

@@ -3,6 +3,7 @@ part machine_rules
 
 import ./call_paths { CallPaths, PathId, TooManyPaths }
 import ./cell { Writer }
+import ./ledger
 import ./memory { BadAccess, Memory, Width }
 import ./operands { stack_pointer, zero_register }
 import ./program { Instruction, Op, Program }
@@ -60,11 +61,16 @@ pub fn Machine.place(self) -> Text { @paths.describe(@next.path, @program.lines[
 
 // Runs until the program ends, or for `max_steps` more instructions.
 pub fn Machine.run(edit self, max_steps: Size) {
+  // No program can crash the machine, short of overflowing one of its 64-bit counts.
+  claim never panics except [ledger.count_is_full]
+  claim terminates
+
   if @state is not :running { return }
   var here = @next, left = max_steps
   {
     while left > 0 {
       invariant is_on_path(here, @paths, @program)
+      decreases left
 
       left -= 1
       here = @execute(here) else {
@@ -82,7 +88,7 @@ pub fn Machine.run(edit self, max_steps: Size) {
   }
 
   @next = here
-  @steps += max_steps - left
+  @steps = ledger.add_to_count(@steps, max_steps - left)
 }
 
 // Returns the instruction to run next, or none if the program has ended.

@@ -3,7 +3,7 @@
 // Each region has its own window of addresses. The top half of an address numbers the region, from
 // 1, and the bottom half is an offset in it. So an overrun faults and can't land in a neighbor.
 import ./cell { Cell, Writer, no_writer }
-import ./ledger { Pair, Position, page_size, ram_size }
+import ./ledger { Pair, Position, add_to_count, page_size, ram_size }
 import ./shadow { Shadow }
 
 pub type Kind = buffer | device
@@ -191,10 +191,10 @@ pub inline fn Memory.store(edit self, address: Int, width: Width, value: u64, wr
   prove (read_number(@bytes, at, width) == before) == (@bytes == old @bytes)
   match kind {
     :buffer => {
-      @buffer_bytes_stored += width
+      @buffer_bytes_stored = add_to_count(@buffer_bytes_stored, width)
       @shadow.store(at, width, writer, read_number(@bytes, at, width) == before)
     }
-    :device => @device_bytes_stored += width
+    :device => @device_bytes_stored = add_to_count(@device_bytes_stored, width)
   }
 }
 
@@ -206,6 +206,7 @@ inline fn Memory.locate(self, address: Int, width: Width) -> (Kind, Position) {
 }
 
 inline fn read_number(bytes: [u8], at: Position, width: Width) -> u64 {
+  require at + width <= bytes.size
   claim result == little_endian(bytes[at..at + width])
 
   match width {
@@ -217,6 +218,7 @@ inline fn read_number(bytes: [u8], at: Position, width: Width) -> u64 {
 }
 
 inline fn write_number(edit bytes: [u8], at: Position, width: Width, value: u64) {
+  require at + width <= bytes.size
   claim little_endian(bytes[at..at + width]) == value % (1 << (8 * width))
   claim every i, was in old bytes { at <= i < at + width or bytes[i] == was }
 
