@@ -45,6 +45,9 @@ pub fn Cell.after_load(self) -> Cell {
 // Returns the waste that a store to this byte shows. If it's dead, the last writer's byte was
 // wasted, and if it's silent, this store's is.
 pub fn Cell.waste(self, changes_nothing: Bool) -> Waste? {
+  claim (result is some(:dead)) == @is_pending()
+  claim (result is some(:silent)) == (@was_read() and changes_nothing)
+
   if @was_read() {
     return if changes_nothing { :silent } else { none }
   }
