@@ -3,8 +3,10 @@
 import ./assembler
 import ./cell { Waste }
 import ./machine { Machine }
+import ./model as plain
 import ./ranking
 import ./report
+import ./samples { Sample }
 
 type Offset = Int where 0 <= it <= 2
 type Bit = Int where 0 <= it <= 1
@@ -92,6 +94,27 @@ test "waste is charged to the call paths that a plain model names" (bodies: [Bod
 
   expect found == model.charges and found.size == ranked.size
   expect ledger.total(:dead) + ledger.total(:silent) == model.charges.values().sum()
+}
+
+test "a program with loops, recursion and faults runs as the plain profiler says" (sample: Sample) {
+  expected = plain.profile(sample.lines(), 400)
+  var run = Machine(assembler.assemble(sample.source()))
+  run.run(400)
+  expect run.steps == expected.steps and run.take_printed() == expected.printed
+  expect run.memory.buffer_bytes_stored == expected.stored
+  expect run.memory.device_bytes_stored == expected.sent
+  expect (run.state is :finished) == (expected.ending is :finished)
+  expect report.fault_text(run) == if expected.ending is :faulted(text) { text } else { none }
+
+  var counts = Map<(Text, Text, Text), Int>()
+  for found in expected.findings { counts.increment((found.kind, found.earlier, found.later)) }
+  ranked = ranking.rank(run.memory.shadow.ledger.patches).map(entry => {
+    earlier = run.paths.describe_writer(entry.pair.earlier)
+    later = run.paths.describe_writer(entry.pair.later)
+    ((Text(entry.pair.waste.name), earlier, later), Int(entry.bytes))
+  })
+
+  expect ranked == counts.map((pair, bytes) => (pair, bytes)).sorted_by(entry => -entry.1)
 }
 
 const particles: [u8] = embed "../examples/particles.asm"
