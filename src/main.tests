@@ -1,5 +1,8 @@
 // These tests run the real main on a simulated computer.
 import server/scenarios { CommandResult, run_command, start_command }
+import ./model
+import ./model_report { squeezed }
+import ./samples { Sample }
 
 const greeter = """
   device console 1
@@ -134,6 +137,26 @@ test "a reader that goes away ends the tool with 141" with scenarios {
     process = start_command("greeter.asm")
     process.close_output()
     expect process.wait_for_exit(1m) == 141
+  })
+}
+
+type Top = Int where 0 <= it <= 12
+type Ranges = Int where 1 <= it <= 4
+
+test "a generated program gets the plain profiler's report" (
+  sample: Sample,
+  top: Top,
+  ranges: Ranges,
+) with scenarios {
+  outcome = model.profile(sample.lines(), 400)
+  with_tool(() => {
+    ran = run_command("- -q --top {top} --ranges {ranges} --max-steps 400", input: sample.source())
+    expect squeezed(ran.stdout) == squeezed(model_report.text(outcome, top, ranges))
+    if outcome.ending is :faulted(fault) {
+      expect ran.exit_code == 1 and ran.stderr == "wasted: {fault}\n"
+    } else {
+      expect ran.exit_code == 0 and ran.stderr == ""
+    }
   })
 }
 
