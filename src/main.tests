@@ -101,6 +101,25 @@ test "a pair's buffers are listed worst first, with the ranges that were asked f
   })
 }
 
+test "a pair's buffers that tie are listed as they were declared" with scenarios {
+  tied = """
+    buffer early 1
+    buffer late 1
+    func main
+        mov r1, late
+    top: store1 [r1], 1
+        store1 [r1], 2
+        sub r1, r1, late - early
+        bge r1, early, top
+        ret
+    """
+  with_tool(() => {
+    rows = squeezed(run_command("- --max-steps 99", input: tied).stdout)
+    expect rows.filter(row => row.starts_with("in "))
+      == ["in early [#] 1 byte", "in late [#] 1 byte"]
+  })
+}
+
 test "an endless program can be stopped, and is reported on" with scenarios {
   with_tool(() => {
     stopped = run_command("- --max-steps 1001", input: "func main\ntop: jmp top")
