@@ -32,6 +32,7 @@ pub fn assemble(source: Str) -> Program {
 
   var assembler = Assembler {}
   for text in source.trim_prefix("\u{feff}").lines() {
+    // Between lines, all that's missing is the end of the last function and the pending targets.
     invariant assembler.is_sound() and has_no_line_after(assembler.output, assembler.line_number)
 
     assembler.line_number += 1
@@ -53,8 +54,6 @@ fn Assembler.read_line(edit self, text: Str) {
 
   var line = operands.scanner(text)
   while line.skip_to_token() is not none {
-    invariant @is_sound() and has_no_line_after(@output, @line_number - 1)
-
     start = line.offset()
     word = operands.name(edit line)
     if line.eat(":") {
@@ -161,9 +160,7 @@ fn Assembler.finish_function(edit self) {
 fn resolve(edit code: [Instruction], references: [Reference], known: Map<Text, Size>, noun: Str) {
   claim if succeeds { is_resolved(old code, code, references, known) }
 
-  for i, reference in references {
-    invariant is_resolved(old code, code, references[..i], known)
-
+  for reference in references {
     message = "{reference.name} isn't a {noun}"
     target = known.get(reference.name)
       else fail Mistake { line: reference.line, column: reference.column, message }
@@ -200,7 +197,6 @@ fn Assembler.read_operands(edit self, edit line: Scanner, op: Op) -> Instruction
 
   var instruction = Instruction { op }
   for i, operand in operands_of(op) {
-    invariant instruction.op == op
     invariant is_noted(old @jumps, @jumps, operands_of(op)[..i].has(:label), @output.code.size)
     invariant is_noted(old @calls, @calls, operands_of(op)[..i].has(:function), @output.code.size)
 

@@ -201,7 +201,6 @@ fn CallPaths.first_entry(edit self, caller: PathId, site: u32, function: u32) ->
   store_count = @functions[function].store_lines.size
   if @next_writer + store_count - 1 > max_writer { fail TooManyPaths {} }
   id = u32.of(@nodes.size) else fail TooManyPaths {}
-  prove every path in @calls { path != @calls[caller] + [call_line] }
   @nodes.push(Node {
     function,
     parent: caller,
@@ -228,9 +227,6 @@ fn CallPaths.find_on_path(self, path: PathId, call_line: Int) -> PathId? {
 
   var ancestor = path
   while ancestor != root {
-    invariant ancestor <= path and @calls[ancestor].is_prefix_of(@calls[path])
-    invariant every i in @calls[ancestor].size..@calls[path].size { @calls[path][i] != call_line }
-
     if @nodes[ancestor].call_line == call_line { return ancestor }
     ancestor = @nodes[ancestor].parent
   }

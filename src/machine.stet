@@ -69,6 +69,7 @@ pub fn Machine.run(edit self, max_steps: Size) {
   var here = @next, left = max_steps
   {
     while left > 0 {
+      // `here` stands in for `@next` until the loop ends, and keeps the same rule.
       invariant is_on_path(here, @paths, @program)
       decreases left
 

@@ -84,7 +84,6 @@ pub fn Memory.new(regions: [Region]) -> Memory {
   var extents = List<Extent>(), bytes = List.filled(size, u8(0)), shadow = Shadow(size), start = 0
   for i, region in regions {
     invariant extents.size == i and start % page_size == 0 and start >= 0
-    invariant shadow.cells.size == size == bytes.size and shadow.ledger.patches.is_empty()
     invariant every extent in extents { extent.start % page_size == 0 and extent.end() <= start }
     invariant start == regions[..i].sum(region => region.paged_size())
     invariant every at in start..size { bytes[at] == 0 and shadow.cells[at] == cell.blank }

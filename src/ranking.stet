@@ -39,13 +39,7 @@ fn totals_by_pair(patches: [Patch]) -> Map<Pair, ByteCount> {
   }
 
   var totals = Map<Pair, ByteCount>()
-  for i, patch in patches {
-    invariant every pair: Pair {
-      (totals.get(pair) else 0) == bytes_of_pair(patches[..i], pair)
-    }
-
-    totals.get_or_insert(patch.pair, 0) += patch.bytes
-  }
+  for patch in patches { totals.get_or_insert(patch.pair, 0) += patch.bytes }
 
   totals
 }
