@@ -157,11 +157,17 @@ pub inline fn CallPaths.writer(self, path: PathId, site: u32) -> Writer {
 pub inline fn CallPaths.enter(edit self, caller: PathId, site: u32, function: u32) -> PathId {
   proved require @call_line(caller, site) is not none and function < @functions.size
   claim if succeeds { is_entry(old self, self, caller, site, function, result) }
-  claim if fails { identical(self, old self) }
+  claim if fails { identical(self, old self) and @has_no_room_for(function) }
 
   slot = @nodes[caller].first_callee + site
   if @callees[slot] == root { return @first_entry(caller, site, function) }
   @callees[slot]
+}
+
+// One more path to this function would need more writers or more ids than there are.
+pub spec fn CallPaths.has_no_room_for(self, function: Int) -> Bool {
+  stores = @functions.get(function)?.store_lines.size else 0
+  @next_writer + stores > max_writer + 1 or @nodes.size == 1 << 32
 }
 
 // The path that's entered is the one that the call leads to, and no other is added.
@@ -189,7 +195,7 @@ fn CallPaths.first_entry(edit self, caller: PathId, site: u32, function: u32) ->
   proved require @call_line(caller, site) is not none and function < @functions.size
   proved require @callees[@nodes[caller].first_callee + site] == root
   claim if succeeds { is_entry(old self, self, caller, site, function, result) }
-  claim if fails { identical(self, old self) }
+  claim if fails { identical(self, old self) and @has_no_room_for(function) }
 
   call_line = @functions[@nodes[caller].function].call_lines[site]
   slot = @nodes[caller].first_callee + site

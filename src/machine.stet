@@ -96,7 +96,7 @@ pub fn Machine.run(edit self, max_steps: Size) {
 inline fn Machine.execute(edit self, here: Point) -> Point? {
   proved require is_on_path(here, @paths, @program)
   claim @program == old @program and @paths.extends(old @paths)
-  claim if fails { identical(self, old self) }
+  claim if fails { identical(self, old self) and has_cause_to_fault(self, here) }
   claim if succeeds { makes_its_own_access(old self, self, here) }
   claim if succeeds { follows_its_path(old self, self, here, result) }
   claim if succeeds and result is some(next) { is_on_path(next, @paths, @program) }

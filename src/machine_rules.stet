@@ -27,11 +27,26 @@ spec fn width_of(op: Op) -> Width {
   }
 }
 
+spec fn Machine.value_of(self, instruction: Instruction) -> Int {
+  @registers[instruction.source] +% instruction.constant
+}
+
 spec fn Machine.address_of(self, instruction: Instruction) -> Int {
   match instruction.op {
     :push => @registers[stack_pointer] -% 8
     :pop => @registers[stack_pointer]
     else => @registers[instruction.left] +% @registers[instruction.index] +% instruction.offset
+  }
+}
+
+spec fn has_cause_to_fault(machine: Machine, here: Point) -> Bool {
+  instruction = machine.program.code.get(here.at) else return false
+  match instruction.op.form {
+    :load | :store | :push | :pop =>
+      not machine.memory.allows(machine.address_of(instruction), width_of(instruction.op))
+    :call =>
+      machine.returns.size == max_call_depth or machine.paths.has_no_room_for(instruction.target)
+    else => instruction.op is :divide | :remainder and machine.value_of(instruction) == 0
   }
 }
 
@@ -43,7 +58,7 @@ spec fn makes_its_own_access(before: Machine, after: Machine, here: Point) -> Bo
   width = width_of(instruction.op)
   match instruction.op.form {
     :store | :push => {
-      value = u64.wrap(before.registers[instruction.source] +% instruction.constant)
+      value = u64.wrap(before.value_of(instruction))
       any writer: Writer {
         after.paths.stands_for(writer, here.path, before.program.lines[here.at])
           and memory.is_store(before.memory, after.memory, address, width, value, writer)

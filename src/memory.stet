@@ -109,7 +109,7 @@ spec fn Memory.extent_at(self, address: Int) -> Extent? {
   if address < 0 { none } else { @extents.get(address / window_size - 1) }
 }
 
-spec fn Memory.allows(self, address: Int, width: Int) -> Bool {
+pub spec fn Memory.allows(self, address: Int, width: Int) -> Bool {
   @extent_at(address) is some(extent) and address % window_size + width <= extent.size
 }
 
