@@ -2,6 +2,10 @@
 
 ## Open questions
 
+- **Should call paths and pairs have a cap?** They have none that a computer could reach, so rule 7
+  fails for a program with enough of them. Forty functions that each call the next twice take 0.9 GB
+  in 3 seconds, and go on until memory runs out, with no report. A cap would turn that into a fault,
+  but would refuse runs that a large computer finishes today, so its size is the owner's choice.
 - **A value is stored twice with no read between. Is the first store dead, or the second silent?**
   Both fit SPEC.md, but whoever removed both would lose the value. The first is called dead, and the
   second isn't charged.
@@ -30,6 +34,7 @@
   path, so waste at every depth is charged together. The path in a fault's message is folded too.
 - A pair is one kind of waste, so two paths that cause both kinds are ranked twice.
 - Of two pairs that tie, the one that wasted a byte earlier is ranked first.
+- A pair's buffers are listed worst first, and those that tie in the order that they were declared.
 - A silent store over a value that no store wrote is paired with `(initial value)`.
 - A buffer's own section covers all the pairs, including those below `--top`. Buffers are in the
   order that they were declared, and one with no waste is left out.

@@ -85,28 +85,60 @@ an access that isn't wholly inside one buffer or device, and on division by zero
 
 Each byte has a 32-bit shadow: 31 bits for its last writer, which is one store on one call path, and
 one for whether its value has been read. A run that needs more writers than that faults. Each pair
-also takes about 250 bytes for each page that it wastes bytes in.
+also takes about 250 bytes for each page that it wastes bytes in, and each call path about 35. Neither
+has a cap, so a run with very many of them can use up the computer's memory. `--max-steps` bounds it.
 
 On a modest server it runs 100 to 250 million instructions a second, and about 13 million if it stores
 at random all over memory. Filling all 256 MiB twice takes about 5 seconds and 1.4 GB.
 
 ## What's proved, and what's tested
 
-Proved, for any state of memory and any one load or store that returns:
+**Proved of any one instruction,** in any program that the assembler accepts:
 
-- A byte that has just been read isn't called dead by the next store to it. Accesses to other bytes
-  leave its shadow alone.
-- A stored byte that's overwritten unread is counted as exactly one of dead and silent, and after
-  that its store is no longer the byte's last writer, so it can't be counted again.
-- A write to a device register changes neither the shadow nor any count of waste.
+- A store or a push makes one store, by the writer for its own line and call path. A load or a pop
+  makes one load, and no other instruction touches memory.
+- A call adds its line to the path, or folds back to where the path has that line. Its return comes
+  back to the path that it left, and nothing else changes the path.
+- It faults only for a bad access, division by zero, too many nested calls or too many paths, and
+  then it changes nothing.
+
+**Proved of any one load or store:**
+
+- It succeeds exactly if it's wholly inside a buffer or a device. It reads or writes its own bytes, and
+  leaves the rest of memory and of the shadow alone.
+- A byte that has been read since its last store isn't called dead by the next.
+- A stored byte that's overwritten unread is counted as exactly one of dead and silent.
 - A store that changes memory is never called silent.
-- Each wasted byte adds one to the pair made of its last writer and the new one, and to no other.
-- An access succeeds exactly if it's wholly inside a buffer or a device, and otherwise changes nothing.
+- A write to a device register changes neither the shadow nor any count of waste.
+- Each wasted byte adds one to the pair made of its last writer and the new one, in its own page, and
+  is marked as affected. Nothing else is charged or marked.
 
-Only tested:
+**Proved of every run:**
 
-- The assembler, the instructions, laying out the buffers so that they don't overlap, and giving each
-  store the writer for its call path. Generated programs are compared with a plain model.
-- That leaving out every wasted byte changes nothing that a program reads, on generated accesses.
-- Which offsets are affected, the ranking, and the totals and wording of the report.
-- That damaged programs don't crash the profiler. Its own indexes and sums are checked at run time.
+- No two buffers or devices overlap, and no byte of a device is ever marked as waste.
+- Dead and silent bytes together are at most the bytes stored in buffers.
+- No two stores share a writer, whether they differ in line or in path, and no path is recorded twice.
+  The path and line that the report looks up for a writer are those that it was given for.
+- The ranking has each pair once, with all its bytes and the worst first, and adds up to the totals.
+- Running instructions can't crash the profiler, unless a count passes 2^63 or the computer runs out of
+  memory (see Cost).
+
+**Proved of one byte,** over any history of loads and stores: leaving out the stores to it that are
+called dead or silent changes nothing that's read from it. That this carries over to all of memory is
+only tested, on generated accesses.
+
+**Only tested:**
+
+- That the assembler accepts valid programs, and gives each instruction the operands, target and line
+  number that its text says.
+- Arithmetic, which way a branch goes, how `sp` moves, the console, and the loop that runs one
+  instruction after another and counts them.
+- The order of pairs that tie, turning marked bytes into each buffer's counts, offsets and picture,
+  spelling out a path, and the rest of the report.
+- That damaged programs don't crash the assembler, the setting up of the machine, or the report. The
+  indexes and sums there are checked at run time, as is that the buffers fit in 256 MiB.
+
+Generated programs have loops, recursion, a stack, preset data, a device, faults and accesses of every
+width, some of which cross a page. The command's report on each, apart from the spacing of its columns,
+is compared with that of a plain profiler that shares no code with it (src/model.tests and
+src/model_report.tests).

@@ -14,7 +14,7 @@ pub data Pair { waste: Waste, earlier: Writer, later: Writer }
 
 pub type ByteCount = Int where it >= 0
 
-// A run would take centuries to fill a count. This is named so that claims can leave it out.
+// A run would take a century to fill a count. This is named so that claims can leave it out.
 pub fn count_is_full() -> never { panic("a count has passed 2^63") }
 
 pub inline fn add_to_count(count: Int, more: Int) -> Int {
