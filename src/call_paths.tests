@@ -45,3 +45,14 @@ test "the last writer can be given out, and none after it" {
   in_relay = paths.enter(root, 0, relay)
   expect paths.enter(in_relay, 0, leaf) fails TooManyPaths {}
 }
+
+test "a path takes no memory for the calls that it hasn't made" {
+  functions = [
+    Function { name: "main", entry: 0, call_lines: [1, 2] },
+    Function { name: "dispatch", entry: 0, call_lines: List.filled_by(1000, site => 10 + site) },
+  ]
+  var paths = CallPaths(functions, main_function)
+  _ = paths.enter(root, 0, 1)
+  _ = paths.enter(root, 1, 1)
+  expect paths.callees.size == 2
+}
