@@ -90,6 +90,8 @@ pub fn CallPaths.new(functions: [Function], main: Size) -> CallPaths {
     result.functions == functions and result.nodes.size == 1 and result.nodes[root].function == main
   }
 
+  claim if succeeds { result.callees.is_empty() }
+
   node = Node {
     function: u32(main),
     parent: root,
@@ -170,7 +172,8 @@ pub spec fn CallPaths.has_no_room_for(self, function: Int) -> Bool {
   @next_writer + stores > max_writer + 1 or @nodes.size == 1 << 32
 }
 
-// The path that's entered is the one that the call leads to, and no other is added.
+// The path that's entered is the one that the call leads to, and no other is added. A call adds at
+// most one callee too, so the memory that it takes doesn't depend on the size of the program.
 pub spec fn is_entry(
   before: CallPaths,
   after: CallPaths,
@@ -181,6 +184,7 @@ pub spec fn is_entry(
 ) -> Bool {
   line = before.call_line(caller, site) else return false
   after.extends(before)
+    and after.callees.size <= before.callees.size + 1
     and root < entered < after.nodes.size
     and after.nodes[entered].call_line == line
     and leads_to(before.calls[caller], line, after.calls[entered])
