@@ -3,7 +3,7 @@
 ## Open questions
 
 - **Should call paths and pairs have a cap?** They have none that a computer could reach, so rule 7
-  fails for a program with enough of them. Forty functions that each call the next twice take 0.9 GB
+  fails for a program with enough of them. Forty functions that each call the next twice take 0.7 GB
   in 3 seconds, and go on until memory runs out, with no report. A cap would turn that into a fault,
   but would refuse runs that a large computer finishes today, so its size is the owner's choice.
 - **A value is stored twice with no read between. Is the first store dead, or the second silent?**

@@ -85,7 +85,7 @@ an access that isn't wholly inside one buffer or device, and on division by zero
 
 Each byte has a 32-bit shadow: 31 bits for its last writer, which is one store on one call path, and
 one for whether its value has been read. A run that needs more writers than that faults. Each pair
-also takes about 250 bytes for each page that it wastes bytes in, and each call path about 35. Neither
+also takes about 250 bytes for each page that it wastes bytes in, and each call path about 60. Neither
 has a cap, so a run with very many of them can use up the computer's memory. `--max-steps` bounds it.
 
 On a modest server it runs 100 to 250 million instructions a second, and about 13 million if it stores

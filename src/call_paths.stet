@@ -1,29 +1,24 @@
 // The tree of call paths that a run has taken, which gives each store on each path its Writer.
 //
 // A path reserves a block of writers when it's first taken, one for each store in its function. So
-// a store finds its writer by one addition, and a call finds its path by one lookup in a list.
+// a store finds its writer by one addition. Callees are kept in a map and not in such blocks, since
+// those would take memory on every path for the calls that it never makes.
 import ./cell { Writer, max_writer, no_writer }
 import ./program { Function }
 
 // An index of the tree's nodes.
 pub type PathId = u32
 
-// The path of main itself. No call leads to it, so it also marks a call that hasn't been made yet.
+// The path of main itself. No call leads to it.
 pub const root: PathId = 0
 
 // A line is enough to tell calls apart, since it holds at most one instruction.
-pub data Node {
-  function: u32,
-  parent: PathId,
-  call_line: Int,
-  first_writer: Int,
-  first_callee: Size,
-}
+pub data Node { function: u32, parent: PathId, call_line: Int, first_writer: Int }
 
 pub type CallPaths {
   pub readonly functions: List<Function>,
   pub readonly nodes: List<Node>,
-  callees: List<PathId>,  // Each node has a block here, with an item for each of its calls.
+  callees: Map<(PathId, u32), PathId> = Map(),  // By the caller, and the site of its call.
   next_writer: Int,
   // What each node stands for: the lines of the calls that lead to it from main.
   pub readonly calls: ProofOnly<List<List<Int>>>,
@@ -31,18 +26,14 @@ pub type CallPaths {
   claim every function in @functions { program.rises(function.call_lines) }
   claim 0 < @nodes.size <= 1 << 32 and @calls.size == @nodes.size and @calls[root].is_empty()
   claim no_writer < @next_writer <= max_writer + 1
-  // Each node has its own block of writers, and its own block of callees.
+  // Each node has its own block of writers.
   claim every node in @nodes {
     node.function < @functions.size
       and no_writer < node.first_writer
       and node.writers_end(@functions) <= @next_writer
-      and node.callees_end(@functions) <= @callees.size
   }
   claim every j, later in @nodes {
-    every i in 0..j {
-      @nodes[i].writers_end(@functions) <= later.first_writer
-        and @nodes[i].callees_end(@functions) <= later.first_callee
-    }
+    every i in 0..j { @nodes[i].writers_end(@functions) <= later.first_writer }
   }
   // A node's path is its parent's and one more call.
   claim every id in 1..@nodes.size {
@@ -53,25 +44,26 @@ pub type CallPaths {
     every i in 0..j { @calls[i] != path }
   }
   claim every id in 1..@nodes.size {
-    parent = @nodes[@nodes[id].parent]
-    every site, line in @functions[parent.function].call_lines {
-      line != @nodes[id].call_line or @callees[parent.first_callee + site] == id
+    node = @nodes[id]
+    every site: u32 {
+      @nodes[node.parent].line_of_call(@functions, site) != node.call_line
+        or @callees.get((node.parent, site)) == id
     }
   }
   // A callee that's remembered is the path that its call leads to.
-  claim every id, node in @nodes {
-    every site, line in @functions[node.function].call_lines {
-      callee = @callees[node.first_callee + site]
-      callee == root or (callee < @nodes.size and leads_to(@calls[id], line, @calls[callee]))
-    }
+  claim every call, callee in @callees {
+    call.0 < @nodes.size
+      and root < callee < @nodes.size
+      and @nodes[call.0].line_of_call(@functions, call.1) is some(line)
+      and leads_to(@calls[call.0], line, @calls[callee])
   }
 
 spec fn Node.writers_end(self, functions: [Function]) -> Int {
   @first_writer + (functions.get(@function)?.store_lines.size else 0)
 }
 
-spec fn Node.callees_end(self, functions: [Function]) -> Int {
-  @first_callee + (functions.get(@function)?.call_lines.size else 0)
+spec fn Node.line_of_call(self, functions: [Function], site: Int) -> Int? {
+  (try functions.get(@function)).call_lines.get(site)
 }
 
 // A call adds its line to the path, or if the path has that line already, goes back to it.
@@ -92,19 +84,11 @@ pub fn CallPaths.new(functions: [Function], main: Size) -> CallPaths {
 
   claim if succeeds { result.callees.is_empty() }
 
-  node = Node {
-    function: u32(main),
-    parent: root,
-    call_line: 0,
-    first_writer: no_writer + 1,
-    first_callee: 0,
-  }
-
+  node = Node { function: u32(main), parent: root, call_line: 0, first_writer: no_writer + 1 }
   if functions[main].store_lines.size > max_writer { fail TooManyPaths {} }
   CallPaths {
     functions: copy functions,
     nodes: [node],
-    callees: List.filled(functions[main].call_lines.size, root),
     next_writer: node.first_writer + functions[main].store_lines.size,
     calls: proof_only([[]]),
   }
@@ -161,9 +145,8 @@ pub inline fn CallPaths.enter(edit self, caller: PathId, site: u32, function: u3
   claim if succeeds { is_entry(old self, self, caller, site, function, result) }
   claim if fails { identical(self, old self) and @has_no_room_for(function) }
 
-  slot = @nodes[caller].first_callee + site
-  if @callees[slot] == root { return @first_entry(caller, site, function) }
-  @callees[slot]
+  if @callees.get((caller, site)) is some(callee) { return callee }
+  @first_entry(caller, site, function)
 }
 
 // One more path to this function would need more writers or more ids than there are.
@@ -197,32 +180,23 @@ pub spec fn is_entry(
 // recursive function would have its waste spread over as many paths as it has calls.
 fn CallPaths.first_entry(edit self, caller: PathId, site: u32, function: u32) -> PathId {
   proved require @call_line(caller, site) is not none and function < @functions.size
-  proved require @callees[@nodes[caller].first_callee + site] == root
+  proved require not @callees.has((caller, site))
   claim if succeeds { is_entry(old self, self, caller, site, function, result) }
   claim if fails { identical(self, old self) and @has_no_room_for(function) }
 
   call_line = @functions[@nodes[caller].function].call_lines[site]
-  slot = @nodes[caller].first_callee + site
   if @find_on_path(caller, call_line) is some(ancestor) {
-    @callees[slot] = ancestor
+    @callees[(caller, site)] = ancestor
     return ancestor
   }
 
   store_count = @functions[function].store_lines.size
   if @next_writer + store_count - 1 > max_writer { fail TooManyPaths {} }
   id = u32.of(@nodes.size) else fail TooManyPaths {}
-  @nodes.push(Node {
-    function,
-    parent: caller,
-    call_line,
-    first_writer: @next_writer,
-    first_callee: @callees.size,
-  })
-
+  @nodes.push(Node { function, parent: caller, call_line, first_writer: @next_writer })
   @calls = proof_only(@calls + [@calls[caller] + [call_line]])
   @next_writer += store_count
-  @callees.grow_by(@functions[function].call_lines.size, root)
-  @callees[slot] = id
+  @callees[(caller, site)] = id
   id
 }
 
