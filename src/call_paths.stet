@@ -26,6 +26,8 @@ pub type CallPaths {
   claim every function in @functions { program.rises(function.call_lines) }
   claim 0 < @nodes.size <= 1 << 32 and @calls.size == @nodes.size and @calls[root].is_empty()
   claim no_writer < @next_writer <= max_writer + 1
+  // No writer is skipped, so they only run out when the paths' functions have that many stores.
+  claim @next_writer == no_writer + 1 + @nodes.sum(node => node.store_count(@functions))
   // Each node has its own block of writers.
   claim every node in @nodes {
     node.function < @functions.size
@@ -58,8 +60,12 @@ pub type CallPaths {
       and leads_to(@calls[call.0], line, @calls[callee])
   }
 
+spec fn Node.store_count(self, functions: [Function]) -> Int {
+  functions.get(@function)?.store_lines.size else 0
+}
+
 spec fn Node.writers_end(self, functions: [Function]) -> Int {
-  @first_writer + (functions.get(@function)?.store_lines.size else 0)
+  @first_writer + @store_count(functions)
 }
 
 spec fn Node.line_of_call(self, functions: [Function], site: Int) -> Int? {
