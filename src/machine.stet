@@ -4,7 +4,7 @@ part machine_rules
 import ./call_paths { CallPaths, PathId, TooManyPaths }
 import ./cell { Writer }
 import ./ledger
-import ./memory { BadAccess, Memory, Width }
+import ./memory { BadAccess, Extent, Memory, Region, Width }
 import ./operands { stack_pointer, zero_register }
 import ./program { Instruction, Op, Program }
 
@@ -30,6 +30,8 @@ pub type Machine {
 }
   claim @program.is_well_formed() and @paths.functions == @program.functions
   claim follows_calls(@paths, @program)
+  // Memory's rules about a device apply to just the regions that the program has as devices.
+  claim has_regions(@memory.extents, @program.regions)
   // The machine is always in the function that its call path ends in, and returns to such a point.
   claim is_on_path(@next, @paths, @program)
   claim every back in @returns { is_on_path(back, @paths, @program) }

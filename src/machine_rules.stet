@@ -18,6 +18,12 @@ spec fn follows_calls(paths: CallPaths, assembled: Program) -> Bool {
   }
 }
 
+spec fn has_regions(extents: [Extent], regions: [Region]) -> Bool {
+  extents.size == regions.size and every i, region in regions {
+    extents[i].kind == region.kind and extents[i].size == region.size
+  }
+}
+
 spec fn width_of(op: Op) -> Width {
   match op {
     :load1 | :store1 => 1
