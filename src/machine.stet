@@ -38,7 +38,8 @@ pub type Machine {
 
 pub fn Machine.new(take program: Program) -> Machine {
   proved require program.is_well_formed()
-  claim result.next.path == call_paths.root and result.returns.is_empty()
+  claim result.next == Point { at: program.functions[program.main].entry, path: call_paths.root }
+  claim result.returns.is_empty()
 
   console =
     program.regions.find_where(region => region.kind is :device and region.name == "console")

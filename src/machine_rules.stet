@@ -98,6 +98,18 @@ spec fn follows_its_path(before: Machine, after: Machine, here: Point, next: Poi
     :leave => next == before.returns.last()
       and after.returns == before.returns[..max(before.returns.size - 1, 0)]
     :halt => next is none
-    else => next?.path == here.path and after.returns == before.returns
+    else => next is some(point)
+      and point.path == here.path
+      and may_follow(instruction, here.at, point.at)
+      and after.returns == before.returns
+  }
+}
+
+// Within a function, no instruction is skipped or repeated except by a jump or a branch.
+spec fn may_follow(instruction: Instruction, at: Int, next: Int) -> Bool {
+  match instruction.op.form {
+    :jump => next == instruction.target
+    :branch => next == instruction.target or next == at + 1
+    else => next == at + 1
   }
 }
