@@ -4,8 +4,16 @@
 
 - **Should call paths and pairs have a cap?** They have none that a computer could reach, so rule 7
   fails for a program with enough of them. Forty functions that each call the next twice take 0.7 GB
-  in 3 seconds, and go on until memory runs out, with no report. A cap would turn that into a fault,
-  but would refuse runs that a large computer finishes today, so its size is the owner's choice.
+  in 3 seconds, and go on until memory runs out, with no report. An ordinary program can get there
+  too: filling all of memory twice, by a loop that's unrolled into 64 stores, takes 6 GB. A cap would
+  turn that into a fault, but would refuse runs that a large computer finishes today, so its size is
+  the owner's choice.
+- **Should a store that never runs use up a writer?** It does, on each path to its function. So 65,536
+  paths to a function with 32,768 stores fault with "too many call paths", even if nothing is stored.
+  Giving out writers as stores run would end that, but would cost a lookup for every store, and memory
+  for every writer.
+- **Should Ctrl-C report on the run so far?** It ends the command with no report, so a program that
+  never ends has to be given `--max-steps`.
 - **A value is stored twice with no read between. Is the first store dead, or the second silent?**
   Both fit SPEC.md, but whoever removed both would lose the value. The first is called dead, and the
   second isn't charged.
@@ -41,4 +49,7 @@
 - A store that's partly over read bytes and partly over unread ones, and changes nothing, is silent
   only in the read ones.
 - An instruction that faults has no effect, and isn't counted.
+- A hexadecimal number gives all 64 bits, so `0xffff_ffff_ffff_ffff` is -1. A decimal one has to be
+  below 2^63, even after a minus sign, and a sum or product that doesn't fit in 64 signed bits is
+  refused. So the lowest number is written `0x8000_0000_0000_0000`.
 - Assembly stops at the first mistake that it finds.

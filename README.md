@@ -39,7 +39,8 @@ and one field of many records shows as `8-11 (100 times, 16 apart)`.
 | `-q`, `--quiet` | Leave out what the program prints, which otherwise comes before the report |
 
 It exits with 0 after a report, with 1 if the program faulted (the run so far is still reported), with
-2 for a wrong option or a program that can't be read or assembled, and with 3 if output was lost.
+2 for a wrong option or a program that can't be read or assembled, and with 3 if output was lost. If
+its reader goes away, as after `| head`, it exits quietly with 141.
 
 ## The machine
 
@@ -84,12 +85,18 @@ an access that isn't wholly inside one buffer or device, and on division by zero
 ## Cost
 
 Each byte has a 32-bit shadow: 31 bits for its last writer, which is one store on one call path, and
-one for whether its value has been read. A run that needs more writers than that faults. Each pair
-also takes about 250 bytes for each page that it wastes bytes in, and each call path about 60. Neither
-has a cap, so a run with very many of them can use up the computer's memory. `--max-steps` bounds it.
+one for whether its value has been read. A call path reserves a writer for every store in its function,
+whether or not that store runs, and a run faults if it would reserve 2^31 of them.
+
+Each pair also takes up to about 250 bytes for each page that it wastes bytes in, and each call path
+about 60. Neither has a cap, so a run with very many of them can use up the computer's memory.
+`--max-steps` bounds it.
 
 On a modest server it runs 100 to 250 million instructions a second, and about 13 million if it stores
-at random all over memory. Filling all 256 MiB twice takes about 5 seconds and 1.4 GB.
+at random all over memory. Filling all 256 MiB twice takes about 5 seconds and 1.4 GB, or 14 seconds
+and 6 GB if the loop is unrolled into 64 stores, since each makes its own pair. The first time that a
+path makes a call, the whole path is searched for recursion, so a chain of 60,000 different functions
+takes 4 seconds.
 
 ## What's proved, and what's tested
 
@@ -99,8 +106,11 @@ at random all over memory. Filling all 256 MiB twice takes about 5 seconds and 1
   makes one load, and no other instruction touches memory.
 - A call adds its line to the path, or folds back to where the path has that line. Its return comes
   back to the path that it left, and nothing else changes the path.
-- It faults only for a bad access, division by zero, too many nested calls or too many paths, and
-  then it changes nothing.
+- A jump goes to its target, and a branch to its target or the next instruction. Apart from a call, a
+  return and a halt, any other goes on to the next.
+- It faults only for a bad access, division by zero, too many nested calls, or a call whose path would
+  be past the 2^32nd or has no writers left to reserve (see Cost). Then it changes nothing.
+- A call adds at most one path, and at most one entry to the map that finds them.
 
 **Proved of any one load or store:**
 
@@ -115,10 +125,12 @@ at random all over memory. Filling all 256 MiB twice takes about 5 seconds and 1
 
 **Proved of every run:**
 
+- It starts at `main`, and memory has the assembled program's buffers and devices, at their sizes.
 - No two buffers or devices overlap, and no byte of a device is ever marked as waste.
 - Dead and silent bytes together are at most the bytes stored in buffers.
 - No two stores share a writer, whether they differ in line or in path, and no path is recorded twice.
-  The path and line that the report looks up for a writer are those that it was given for.
+  The path and line that the report looks up for a writer are those that it was given for. No more
+  writers are reserved than the paths' functions have stores.
 - The ranking has each pair once, with all its bytes and the worst first, and adds up to the totals.
 - Running instructions can't crash the profiler, unless a count passes 2^63 or the computer runs out of
   memory (see Cost).
@@ -129,10 +141,13 @@ only tested, on generated accesses.
 
 **Only tested:**
 
-- That the assembler accepts valid programs, and gives each instruction the operands, target and line
-  number that its text says.
+- That the assembler accepts valid programs, finds `main`, and gives each instruction the operands,
+  target and line number that its text says. So too for each declaration's size and contents, and for
+  whether it's a buffer or a device, which all that's proved about devices depends on.
 - Arithmetic, which way a branch goes, how `sp` moves, the console, and the loop that runs one
   instruction after another and counts them.
+- That a run starts with its preset data, that division by zero and too many nested calls do fault, and
+  that a fault's message gives the right cause.
 - The order of pairs that tie, turning marked bytes into each buffer's counts, offsets and picture,
   spelling out a path, and the rest of the report.
 - That damaged programs don't crash the assembler, the setting up of the machine, or the report. The
