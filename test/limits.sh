@@ -52,3 +52,12 @@ code=0
 "$PROGRAM" writers.asm > out 2> err || code=$?
 [ "$code" = 1 ] || { echo "expected exit code 1, but got $code"; exit 1; }
 expect_text err 'too many call paths'
+
+# Forty functions that each call the next twice are stopped by the default limit on records. The
+# limit on steps is only there to keep a broken profiler from using up the computer's memory.
+call_tree 39 1 '' > forty.asm
+code=0
+"$PROGRAM" forty.asm --max-steps 20000000 > out 2> err || code=$?
+[ "$code" = 4 ] || { echo "expected exit code 4, but got $code"; exit 1; }
+expect_text out 'Stopped after 16,666,639 instructions.'
+expect_text err '10,000,000 records'
