@@ -100,6 +100,11 @@ pub fn CallPaths.new(functions: [Function], main: Size) -> CallPaths {
   }
 }
 
+// There's a record for each call that each path has made, even one that folded back.
+pub inline fn CallPaths.records(self) -> Size { @callees.size }
+
+pub spec fn CallPaths.items_held(self) -> Int { @nodes.size + @callees.size }
+
 // The function that a path ends in.
 pub spec fn CallPaths.function_of(self, path: Int) -> Function? {
   @functions.get((try @nodes.get(path)).function)

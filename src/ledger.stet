@@ -54,6 +54,11 @@ pub type Ledger {
 
 pub fn Ledger.new() -> Ledger { Ledger {} }
 
+// There's a record for each page that each pair has wasted a byte in.
+pub inline fn Ledger.records(self) -> Size { @patches.size }
+
+pub spec fn Ledger.items_held(self) -> Int { @patches.size + @index.size }
+
 pub fn Ledger.total(self, waste: Waste) -> Int {
   claim result == @charged_as(waste)
 

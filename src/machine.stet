@@ -9,6 +9,7 @@ import ./operands { stack_pointer, zero_register }
 import ./program { Instruction, Op, Program }
 
 pub const max_call_depth = 65_536
+pub const default_max_records = 10_000_000
 
 pub type Fault = bad_access(BadAccess) | division_by_zero | calls_too_deep | too_many_paths
 pub type State = running | finished | faulted(Fault)
@@ -62,11 +63,19 @@ pub fn Machine.take_printed(edit self) -> List<u8> { @printed.take() }
 // Describes the next instruction by its call path.
 pub fn Machine.place(self) -> Text { @paths.describe(@next.path, @program.lines[@next.at]) }
 
+// Counts what the run has had to remember, which is what its memory grows with.
+pub inline fn Machine.records(self) -> Int { @paths.records() + @memory.shadow.ledger.records() }
+
 // Runs until the program ends, or for `max_steps` more instructions.
 pub fn Machine.run(edit self, max_steps: Size) {
   // No program can crash the machine, short of overflowing one of its 64-bit counts.
   claim never panics except [ledger.count_is_full]
   claim terminates
+
+  // However many steps it's given, the machine only grows so far, apart from what it prints.
+  claim @items_held() <= max(old @items_held(), max_items(default_max_records))
+  claim @printed.size <= old @printed.size + max_steps
+  claim @program == old @program and @memory.shadow.cells.size == old @memory.shadow.cells.size
 
   if @state is not :running { return }
   var here = @next, left = max_steps

@@ -113,3 +113,12 @@ spec fn may_follow(instruction: Instruction, at: Int, next: Int) -> Bool {
     else => next == at + 1
   }
 }
+
+// Counts the items in the lists and maps that grow as a run goes on. Each has a fixed size.
+pub spec fn Machine.items_held(self) -> Int {
+  @paths.items_held() + @memory.shadow.ledger.items_held() + @returns.size
+}
+
+// A record is at most an item of a list and its entry in a map. The last instruction may make one
+// for each of 8 bytes. Then there's the path of main, and the returns.
+pub spec fn max_items(max_records: Int) -> Int { 2 * (max_records + 8) + 1 + max_call_depth }
