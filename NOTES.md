@@ -2,12 +2,6 @@
 
 ## Open questions
 
-- **Should call paths and pairs have a cap?** They have none that a computer could reach, so rule 7
-  fails for a program with enough of them. Forty functions that each call the next twice take 0.7 GB
-  in 3 seconds, and go on until memory runs out, with no report. An ordinary program can get there
-  too: filling all of memory twice, by a loop that's unrolled into 64 stores, takes 6 GB. A cap would
-  turn that into a fault, but would refuse runs that a large computer finishes today, so its size is
-  the owner's choice.
 - **Should a store that never runs use up a writer?** It does, on each path to its function. So 65,536
   paths to a function with 32,768 stores fault with "too many call paths", even if nothing is stored.
   Giving out writers as stores run would end that, but would cost a lookup for every store, and memory
@@ -35,6 +29,11 @@
 6. Waste is charged to the two call paths that wrote and overwrote it, at the bytes where it
    happened, and the pairs add up to the totals.
 7. No program, however broken, crashes the profiler or reaches memory that it didn't declare.
+8. When the limit on records stops a run after K instructions, standard output is byte for byte what
+   the same options give with `--max-steps K`.
+9. However long a program runs, the memory that its run takes is bounded by its text, its buffers and
+   `--max-records`.
+10. A run is never stopped for the limit unless it has really made more than that many records.
 
 ## Other rules
 

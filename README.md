@@ -36,11 +36,13 @@ and one field of many records shows as `8-11 (100 times, 16 apart)`.
 | `-n N`, `--top N` | Show the N most wasteful pairs (10) |
 | `--ranges N` | List up to N ranges of offsets for a buffer (4), and count the bytes in the rest |
 | `--max-steps N` | Stop after N instructions, and report on those. Without it a run may never end |
+| `--max-records N` | Stop once the run has made more than N records (10,000,000), and report on it so far. This bounds its memory (see Cost) |
 | `-q`, `--quiet` | Leave out what the program prints, which otherwise comes before the report |
 
 It exits with 0 after a report, with 1 if the program faulted (the run so far is still reported), with
-2 for a wrong option or a program that can't be read or assembled, and with 3 if output was lost. If
-its reader goes away, as after `| head`, it exits quietly with 141.
+2 for a wrong option or a program that can't be read or assembled, with 3 if output was lost, and with
+4 if the run passed `--max-records`, even at the last instruction that `--max-steps` allows. If its
+reader goes away, as after `| head`, it exits quietly with 141.
 
 ## The machine
 
@@ -88,15 +90,29 @@ Each byte has a 32-bit shadow: 31 bits for its last writer, which is one store o
 one for whether its value has been read. A call path reserves a writer for every store in its function,
 whether or not that store runs, and a run faults if it would reserve 2^31 of them.
 
-Each pair also takes up to about 250 bytes for each page that it wastes bytes in, and each call path
-about 60. Neither has a cap, so a run with very many of them can use up the computer's memory.
-`--max-steps` bounds it.
+The rest of a run's memory grows with its **records**. It makes one:
+
+- the first time that a `call` line is run on a call path, even if the call folds back as recursion;
+- the first time that a pair wastes a byte in a page, counting 512-byte pages from a buffer's start.
+
+The run stops just after the instruction that takes it past `--max-records`. That instruction is
+counted and has its whole effect, which can be up to 8 records.
+
+**The default limit can take about 2 GB, or 3.3 GB with all 256 MiB of buffers.** These peaks were
+measured at 10,000,000 records, with the report. A large `--top` takes more, for the pairs that it shows.
+
+| The records | Memory |
+|-|-|
+| All calls | 0.6 GB |
+| Two calls to each pair, as when forty functions each call the next twice | 1.0 GB |
+| All different pairs | 1.9 GB |
+| Nearly all different pairs, after filling 256 MiB of buffers | 3.3 GB |
 
 On a modest server it runs 100 to 250 million instructions a second, and about 13 million if it stores
 at random all over memory. Filling all 256 MiB twice takes about 5 seconds and 1.4 GB, or 14 seconds
-and 6 GB if the loop is unrolled into 64 stores, since each makes its own pair. The first time that a
-path makes a call, the whole path is searched for recursion, so a chain of 60,000 different functions
-takes 4 seconds.
+and 6 GB if the loop is unrolled into 64 stores, since each makes its own pair. That needs
+`--max-records 34000000`. The first time that a path makes a call, the whole path is searched for
+recursion, so a chain of 60,000 different functions takes 4 seconds.
 
 ## What's proved, and what's tested
 

@@ -25,6 +25,7 @@ pub type CallPaths {
 }
   claim every function in @functions { program.rises(function.call_lines) }
   claim 0 < @nodes.size <= 1 << 32 and @calls.size == @nodes.size and @calls[root].is_empty()
+  claim @nodes.size <= @callees.size + 1
   claim no_writer < @next_writer <= max_writer + 1
   // No writer is skipped, so they only run out when the paths' functions have that many stores.
   claim @next_writer == no_writer + 1 + @nodes.sum(node => node.store_count(@functions))

@@ -48,6 +48,7 @@ pub type Ledger {
   // the index. An entry is only a guess, and is checked before it's used.
   recent: [Size; recent_size] = [0; recent_size],
 }
+  claim @index.size == @patches.size
   claim every key, at in @index {
     at < @patches.size and @patches[at].pair == key.0 and @patches[at].page == key.1
   }
@@ -92,9 +93,10 @@ pub spec fn bytes_in_page(at: Int, count: Int, page: Int) -> Int {
 
 // A charge adds its bytes to its own pair, kind and pages, and marks them. It changes nothing else.
 pub spec fn is_charge(before: Ledger, after: Ledger, pair: Pair, at: Int, count: Int) -> Bool {
-  every other: Pair {
-    after.charged_to(other) == before.charged_to(other) + if other == pair { count } else { 0 }
-  }
+  after.patches.size <= before.patches.size + count
+    and every other: Pair {
+      after.charged_to(other) == before.charged_to(other) + if other == pair { count } else { 0 }
+    }
     and every waste: Waste {
       after.charged_as(waste)
         == before.charged_as(waste) + if waste == pair.waste { count } else { 0 }

@@ -36,6 +36,7 @@ pub type Machine {
   // The machine is always in the function that its call path ends in, and returns to such a point.
   claim is_on_path(@next, @paths, @program)
   claim every back in @returns { is_on_path(back, @paths, @program) }
+  claim @returns.size <= max_call_depth
 
 pub fn Machine.new(take program: Program) -> Machine {
   proved require program.is_well_formed()
@@ -66,33 +67,39 @@ pub fn Machine.place(self) -> Text { @paths.describe(@next.path, @program.lines[
 // Counts what the run has had to remember, which is what its memory grows with.
 pub inline fn Machine.records(self) -> Int { @paths.records() + @memory.shadow.ledger.records() }
 
-// Runs until the program ends, or for `max_steps` more instructions.
-pub fn Machine.run(edit self, max_steps: Size) {
+// Runs until the program ends, or has made more than `max_records` records in all, or for
+// `max_steps` more instructions.
+pub fn Machine.run(edit self, max_steps: Size, max_records: Size = default_max_records) {
   // No program can crash the machine, short of overflowing one of its 64-bit counts.
   claim never panics except [ledger.count_is_full]
   claim terminates
 
   // However many steps it's given, the machine only grows so far, apart from what it prints.
-  claim @items_held() <= max(old @items_held(), max_items(default_max_records))
+  claim @items_held() <= max(old @items_held(), max_items(max_records))
   claim @printed.size <= old @printed.size + max_steps
   claim @program == old @program and @memory.shadow.cells.size == old @memory.shadow.cells.size
 
-  if @state is not :running { return }
+  if @state is not :running or @records() > max_records { return }
   var here = @next, left = max_steps
   {
     while left > 0 {
       // `here` stands in for `@next` until the loop ends, and keeps the same rule.
       invariant is_on_path(here, @paths, @program)
+      invariant @records() <= max_records
+      invariant @printed.size <= old @printed.size + max_steps - left
       decreases left
 
-      left -= 1
-      here = @execute(here) else {
+      var can_record = false
+      next = @execute(here, edit can_record)
+      left -= 1  // An instruction that faults has no effect, and isn't counted.
+      here = next else {
         @state = :finished
         break
       }
+
+      if can_record and @records() > max_records { break }
     }
   } catch e {
-    left += 1  // An instruction that faults has no effect, and isn't counted.
     @state = :faulted(match e {
       BadAccess(access) => :bad_access(access)
       TooManyPaths(_) => :too_many_paths
@@ -104,14 +111,17 @@ pub fn Machine.run(edit self, max_steps: Size) {
   @steps = ledger.add_to_count(@steps, max_steps - left)
 }
 
-// Returns the instruction to run next, or none if the program has ended.
-inline fn Machine.execute(edit self, here: Point) -> Point? {
+// Returns the instruction to run next, or none if the program has ended. It sets `can_record` if
+// this one could have made a record, since counting them after every instruction is 40% slower.
+inline fn Machine.execute(edit self, here: Point, edit can_record: Bool) -> Point? {
   proved require is_on_path(here, @paths, @program)
   claim @program == old @program and @paths.extends(old @paths)
   claim if fails { identical(self, old self) and has_cause_to_fault(self, here) }
   claim if succeeds { makes_its_own_access(old self, self, here) }
   claim if succeeds { follows_its_path(old self, self, here, result) }
   claim if succeeds and result is some(next) { is_on_path(next, @paths, @program) }
+  claim @records() <= old @records() + if can_record { 8 } else { 0 }
+  claim @printed.size <= old @printed.size + 1
 
   Point { at, path } = here
   instruction = @program.code[at]
@@ -136,13 +146,13 @@ inline fn Machine.execute(edit self, here: Point) -> Point? {
     :load2 => @registers[to] = @load(@address(instruction), 2)
     :load4 => @registers[to] = @load(@address(instruction), 4)
     :load8 => @registers[to] = @load(@address(instruction), 8)
-    :store1 => @store(@address(instruction), 1, value, path, instruction.site)
-    :store2 => @store(@address(instruction), 2, value, path, instruction.site)
-    :store4 => @store(@address(instruction), 4, value, path, instruction.site)
-    :store8 => @store(@address(instruction), 8, value, path, instruction.site)
+    :store1 => @store(@address(instruction), 1, value, path, instruction.site, edit can_record)
+    :store2 => @store(@address(instruction), 2, value, path, instruction.site, edit can_record)
+    :store4 => @store(@address(instruction), 4, value, path, instruction.site, edit can_record)
+    :store8 => @store(@address(instruction), 8, value, path, instruction.site, edit can_record)
     :push => {
       top = @registers[stack_pointer] -% 8
-      @store(top, 8, value, path, instruction.site)
+      @store(top, 8, value, path, instruction.site, edit can_record)
       @registers[stack_pointer] = top
     }
     :pop => {
@@ -161,6 +171,7 @@ inline fn Machine.execute(edit self, here: Point) -> Point? {
     :call => {
       if @returns.size == max_call_depth { fail Fault.calls_too_deep }
       callee = @paths.enter(path, instruction.site, target)
+      can_record = true
       @returns.push(Point { at: at + 1, path })
       return Point { at: @program.functions[target].entry, path: callee }
     }
@@ -192,9 +203,11 @@ inline fn Machine.store(
   value: Int,
   path: PathId,
   site: u32,
+  edit can_record: Bool,
 ) {
   proved require @paths.store_line(path, site) is not none
 
   @memory.store(address, width, u64.wrap(value), @paths.writer(path, site))
+  can_record = true
   if address == @console_address { @printed.push(u8.wrap(value)) }
 }

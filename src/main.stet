@@ -3,16 +3,17 @@ import cli
 import io
 import system
 import ./assembler
-import ./machine { Machine }
+import ./machine { Machine, default_max_records }
 import ./report
 
 // Runs an assembly program, and reports the stores that it wasted.
 data Options {
   program: cli.FileOrDash,
-  top: Size = 10,                 // show the N most wasteful pairs
-  ranges: report.RangeCount = 4,  // list up to N ranges of offsets for a buffer
-  max_steps: Size?,               // stop after N instructions, and report on those
-  quiet: Bool,                    // leave out what the program prints
+  top: Size = 10,                           // show the N most wasteful pairs
+  ranges: report.RangeCount = 4,            // list up to N ranges of offsets for a buffer
+  max_steps: Size?,                         // stop after N instructions, and report on those
+  max_records: Size = default_max_records,  // stop once the run needs over N records
+  quiet: Bool,                              // leave out what the program prints
 }
 
 Options is cli.Cli {
@@ -22,6 +23,7 @@ Options is cli.Cli {
 const exit_faulted = 1
 const exit_bad_input = 2
 const exit_output_lost = 3
+const exit_too_many_records = 4
 const exit_pipe_closed = 141  // What a shell shows for a program that SIGPIPE ended.
 
 // The program's output is passed on after each slice, so that it shows while a long run goes on.
@@ -29,8 +31,11 @@ const slice_steps = 1 << 20
 
 fn run_and_print(edit run: Machine, options: Options) {
   var last_printed: u8? = none
-  while run.state is :running and run.steps != options.max_steps {
-    run.run(options.max_steps.map(limit => min(limit - run.steps, slice_steps)) else slice_steps)
+  while run.state is :running
+      and run.steps != options.max_steps
+      and run.records() <= options.max_records {
+    steps = options.max_steps.map(limit => min(limit - run.steps, slice_steps)) else slice_steps
+    run.run(steps, options.max_records)
     printed = run.take_printed()
     if options.quiet or printed.is_empty() { continue }
     io.write_stdout(printed)
@@ -67,5 +72,7 @@ fn main() -> u8 {
     return complain(exit_output_lost, "the output is incomplete: {e}")
   }
 
-  if report.fault_text(run) is some(fault) { complain(exit_faulted, fault) } else { 0 }
+  if report.fault_text(run) is some(fault) { return complain(exit_faulted, fault) }
+  if run.records() <= options.max_records { return 0 }
+  complain(exit_too_many_records, report.limit_text(options.max_records))
 }

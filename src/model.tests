@@ -5,7 +5,7 @@ import ./samples { Area, Code, Routine, Spot, Value }
 // One byte that was wasted, once.
 pub data Finding { kind: Text, earlier: Text, later: Text, area: Area, offset: Int }
 
-pub type Ending = finished | stopped | faulted(Text)
+pub type Ending = finished | stopped | too_many_records | faulted(Text)
 
 data Byte {
   value: u8 = 0,
@@ -14,6 +14,10 @@ data Byte {
   is_owed_a_read: Bool = false,
 }
 
+pub type Record =
+  | call(Text)  // The path, as far as the line of the call.
+  | waste(kind: Text, earlier: Text, later: Text, area: Area, page: Int)
+
 pub data Outcome {
   ending: Ending = :stopped,
   steps: Int = 0,
@@ -21,6 +25,7 @@ pub data Outcome {
   stored: Int = 0,
   sent: Int = 0,
   findings: List<Finding> = [],  // In the order that they were found.
+  records: Set<Record> = Set(),
 }
 
 type Model {
@@ -39,7 +44,7 @@ pub fn counted(count: Int, noun: Str) -> Text {
   if count == 1 { "1 {noun}" } else { "{count.with_commas()} {noun}s" }
 }
 
-pub fn profile(lines: [Code], max_steps: Int) -> Outcome {
+pub fn profile(lines: [Code], max_steps: Int, max_records: Int = 10_000_000) -> Outcome {
   var model = Model { lines: copy lines }
   for i, value in samples.settings_bytes {
     model.bytes[(:settings, i)] = Byte { value, is_known: true }
@@ -54,6 +59,7 @@ pub fn profile(lines: [Code], max_steps: Int) -> Outcome {
     }
 
     model.outcome.steps += 1
+    if model.outcome.records.size > max_records { model.outcome.ending = :too_many_records }
   }
 
   model.outcome
@@ -112,6 +118,7 @@ fn Model.step(edit self) {
       next = @find(:label(label), @function_start(@at))
     }
     :call(routine) => {
+      @outcome.records.add(:call(@path()))
       @calls.push(@at)
       next = @find(:function(routine), 0)
     }
@@ -168,6 +175,7 @@ fn Model.store(edit self, spot: Spot, value: Value) {
 
     if spot.area is :console or not (is_silent or was.is_owed_a_read) { continue }
     kind = if is_silent { "silent" } else { "dead" }
+    @outcome.records.add(:waste(kind, was.writer, writer, spot.area, offsets[i] / 512))
     @outcome.findings.push(Finding {
       kind,
       earlier: was.writer,

@@ -62,7 +62,7 @@ fn area_rows(label: Str, findings: [Finding], area: Area, max_ranges: Int) -> Te
 fn summary(outcome: Outcome) -> Text {
   ending = match outcome.ending {
     :finished => "Finished"
-    :stopped => "Stopped"
+    :stopped | :too_many_records => "Stopped"
     :faulted(_) => "Faulted"
   }
 

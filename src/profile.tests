@@ -101,6 +101,7 @@ test "a program with loops, recursion and faults runs as the plain profiler says
   var run = Machine(assembler.assemble(sample.source()))
   run.run(400)
   expect run.steps == expected.steps and run.take_printed() == expected.printed
+  expect run.records() == expected.records.size
   expect run.memory.buffer_bytes_stored == expected.stored
   expect run.memory.device_bytes_stored == expected.sent
   expect (run.state is :finished) == (expected.ending is :finished)

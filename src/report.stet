@@ -111,6 +111,10 @@ fn footprint_rows(label: Str, found: Footprint, limits: Limits) -> Text {
 
 fn row(label: Str, content: Str) -> Text { "  {label.pad_end(label_width)} {content}\n" }
 
+pub fn limit_text(max_records: Size) -> Text {
+  "the run passed its limit of {counted(max_records, "record")}; --max-records raises it"
+}
+
 // Says where and why the machine faulted, if it did.
 pub fn fault_text(run: Machine) -> Text? {
   :faulted(fault) = run.state else return none

@@ -58,6 +58,7 @@ pub spec fn is_store(
         == if at <= i < at + width { was.after_store(writer, changes_nothing) } else { was }
     }
     and after.wasted_or_pending() == before.wasted_or_pending() + width
+    and after.ledger.patches.size <= before.ledger.patches.size + width
     and every pair: Pair {
       after.ledger.charged_to(pair)
         == before.ledger.charged_to(pair)
