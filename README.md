@@ -126,7 +126,8 @@ recursion, so a chain of 60,000 different functions takes 4 seconds.
   return and a halt, any other goes on to the next.
 - It faults only for a bad access, division by zero, too many nested calls, or a call whose path would
   be past the 2^32nd or has no writers left to reserve (see Cost). Then it changes nothing.
-- A call adds at most one path, and at most one entry to the map that finds them.
+- A call makes one record the first time that its path makes it, and none after that. It adds at most
+  one path. No other instruction makes a record of a call, and none makes more than 8 records.
 
 **Proved of any one load or store:**
 
@@ -148,6 +149,11 @@ recursion, so a chain of 60,000 different functions takes 4 seconds.
   The path and line that the report looks up for a writer are those that it was given for. No more
   writers are reserved than the paths' functions have stores.
 - The ranking has each pair once, with all its bytes and the worst first, and adds up to the totals.
+- It starts with no records. A pair has at most one for a page, and only if it's charged a byte there.
+- The machine runs no instruction once it's past the limit on records that it's given. Until then it
+  runs all those that it's asked to, unless the program ends or faults.
+- Under a limit of N, its lists and maps of paths, pairs and returns hold at most 2N + 65,553 items. Its
+  buffers and their shadow never grow, and it prints at most a byte for each instruction.
 - Running instructions can't crash the profiler, unless a count passes 2^63 or the computer runs out of
   memory (see Cost).
 
@@ -162,6 +168,8 @@ only tested, on generated accesses.
   whether it's a buffer or a device, which all that's proved about devices depends on.
 - Arithmetic, which way a branch goes, how `sp` moves, the console, and the loop that runs one
   instruction after another and counts them.
+- That the command gives the machine its limit, passes on what's printed, and exits with 4, and that
+  such a run's output is what `--max-steps` gives. Memory in bytes, and the report's, is only measured.
 - That a run starts with its preset data, that division by zero and too many nested calls do fault, and
   that a fault's message gives the right cause.
 - The order of pairs that tie, turning marked bytes into each buffer's counts, offsets and picture,
@@ -172,4 +180,4 @@ only tested, on generated accesses.
 Generated programs have loops, recursion, a stack, preset data, a device, faults and accesses of every
 width, some of which cross a page. The command's report on each, apart from the spacing of its columns,
 is compared with that of a plain profiler that shares no code with it (src/model.tests and
-src/model_report.tests).
+src/model_report.tests). So are the number of records, and the instruction at which a limit stops it.

@@ -167,8 +167,8 @@ pub spec fn CallPaths.has_no_room_for(self, function: Int) -> Bool {
   @next_writer + stores > max_writer + 1 or @nodes.size == 1 << 32
 }
 
-// The path that's entered is the one that the call leads to, and no other is added. A call adds at
-// most one callee too, so the memory that it takes doesn't depend on the size of the program.
+// The path that's entered is the one that the call leads to, and no other is added. A call adds one
+// callee the first time that its path makes it, and none after that.
 pub spec fn is_entry(
   before: CallPaths,
   after: CallPaths,
@@ -179,7 +179,10 @@ pub spec fn is_entry(
 ) -> Bool {
   line = before.call_line(caller, site) else return false
   after.extends(before)
-    and after.callees.size <= before.callees.size + 1
+    and after.callees.size == before.callees.size + Int(not before.callees.has((caller, site)))
+    and every call: (PathId, u32) {
+      after.callees.has(call) == (before.callees.has(call) or call == (caller, site))
+    }
     and root < entered < after.nodes.size
     and after.nodes[entered].call_line == line
     and leads_to(before.calls[caller], line, after.calls[entered])

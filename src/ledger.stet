@@ -52,6 +52,8 @@ pub type Ledger {
   claim every key, at in @index {
     at < @patches.size and @patches[at].pair == key.0 and @patches[at].page == key.1
   }
+  // So no pair has two patches for one page.
+  claim every at, patch in @patches { @index.get((patch.pair, patch.page)) == at }
 
 pub fn Ledger.new() -> Ledger { Ledger {} }
 
@@ -86,6 +88,10 @@ pub spec fn Ledger.marks(self, pair: Pair, at: Int) -> Bool {
   any patch in @patches { patch.pair == pair and patch.marks(at) }
 }
 
+pub spec fn Ledger.has_no_empty_patch(self) -> Bool {
+  every patch in @patches { patch.bytes > 0 }
+}
+
 // How many of the `count` bytes that start at `at` lie in a page.
 pub spec fn bytes_in_page(at: Int, count: Int, page: Int) -> Int {
   max(min(at + count, (page + 1) * page_size) - max(at, page * page_size), 0)
@@ -94,6 +100,7 @@ pub spec fn bytes_in_page(at: Int, count: Int, page: Int) -> Int {
 // A charge adds its bytes to its own pair, kind and pages, and marks them. It changes nothing else.
 pub spec fn is_charge(before: Ledger, after: Ledger, pair: Pair, at: Int, count: Int) -> Bool {
   after.patches.size <= before.patches.size + count
+    and (after.has_no_empty_patch() or not before.has_no_empty_patch())
     and every other: Pair {
       after.charged_to(other) == before.charged_to(other) + if other == pair { count } else { 0 }
     }

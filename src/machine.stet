@@ -41,7 +41,7 @@ pub type Machine {
 pub fn Machine.new(take program: Program) -> Machine {
   proved require program.is_well_formed()
   claim result.next == Point { at: program.functions[program.main].entry, path: call_paths.root }
-  claim result.returns.is_empty()
+  claim result.returns.is_empty() and result.records() == 0
 
   console =
     program.regions.find_where(region => region.kind is :device and region.name == "console")
@@ -73,6 +73,10 @@ pub fn Machine.run(edit self, max_steps: Size, max_records: Size = default_max_r
   // No program can crash the machine, short of overflowing one of its 64-bit counts.
   claim never panics except [ledger.count_is_full]
   claim terminates
+
+  // It runs no instruction once it's past the limit, and nothing else stops a program early.
+  claim before Machine.execute(machine, _, _) { machine.records() <= max_records }
+  claim if @state is :running and @records() <= max_records { @steps == old @steps + max_steps }
 
   // However many steps it's given, the machine only grows so far, apart from what it prints.
   claim @items_held() <= max(old @items_held(), max_items(max_records))
@@ -119,6 +123,7 @@ inline fn Machine.execute(edit self, here: Point, edit can_record: Bool) -> Poin
   claim if fails { identical(self, old self) and has_cause_to_fault(self, here) }
   claim if succeeds { makes_its_own_access(old self, self, here) }
   claim if succeeds { follows_its_path(old self, self, here, result) }
+  claim if succeeds { records_its_own_call(old self, self, here, result) }
   claim if succeeds and result is some(next) { is_on_path(next, @paths, @program) }
   claim @records() <= old @records() + if can_record { 8 } else { 0 }
   claim @printed.size <= old @printed.size + 1

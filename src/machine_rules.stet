@@ -105,6 +105,15 @@ spec fn follows_its_path(before: Machine, after: Machine, here: Point, next: Poi
   }
 }
 
+// Only a call can add to the records of calls, and it adds just its own.
+spec fn records_its_own_call(before: Machine, after: Machine, here: Point, next: Point?) -> Bool {
+  instruction = before.program.code.get(here.at) else return false
+  if instruction.op is not :call { return identical(after.paths, before.paths) }
+  entered = next else return false
+  Instruction { site, target, .. } = instruction
+  call_paths.is_entry(before.paths, after.paths, here.path, site, target, entered.path)
+}
+
 // Within a function, no instruction is skipped or repeated except by a jump or a branch.
 spec fn may_follow(instruction: Instruction, at: Int, next: Int) -> Bool {
   match instruction.op.form {

@@ -3,6 +3,8 @@ import ./cell { Cell, Waste, Writer, no_writer }
 import ./ledger { Ledger, Pair, Position, page_size }
 
 pub type Shadow { pub readonly cells: List<Cell>, pub readonly ledger: Ledger }
+  // A pair only has a record for a page in which it has wasted a byte.
+  claim @ledger.has_no_empty_patch()
 
 pub fn Shadow.new(size: Position) -> Shadow {
   Shadow { cells: List.filled(size, cell.blank), ledger: Ledger() }
