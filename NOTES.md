@@ -2,21 +2,7 @@
 
 ## Open questions
 
-- **Should a store that never runs use up a writer?** It does, on each path to its function. So 65,536
-  paths to a function with 32,768 stores fault with "too many call paths", even if nothing is stored.
-  Giving out writers as stores run would end that, but would cost a lookup for every store, and memory
-  for every writer.
-- **Should Ctrl-C report on the run so far?** It ends the command with no report, so a program that
-  never ends has to be given `--max-steps`.
-- **A value is stored twice with no read between. Is the first store dead, or the second silent?**
-  Both fit SPEC.md, but whoever removed both would lose the value. The first is called dead, and the
-  second isn't charged.
-- **A silent store is then overwritten unread.** It stays silent, and isn't also called dead.
-- **A store changes only some of its bytes,** as when a counter goes up by one. It isn't "a store
-  that changes nothing", so none of its bytes is silent. Dead bytes are counted one by one.
-- **Zeros are stored in a buffer that nothing has written or read.** That isn't silent, although
-  such a buffer reads as zeros, so that clearing a new buffer and then filling it shows as dead.
-- **A store is still unread when the run ends.** Nothing overwrote it, so it isn't dead.
+None.
 
 ## Rules that must always hold
 
@@ -29,14 +15,24 @@
 6. Waste is charged to the two call paths that wrote and overwrote it, at the bytes where it
    happened, and the pairs add up to the totals.
 7. No program, however broken, crashes the profiler or reaches memory that it didn't declare.
-8. When the limit on records stops a run after K instructions, standard output is byte for byte what
-   the same options give with `--max-steps K`.
+8. When the limit on records or a signal stops a run after K instructions, standard output is byte
+   for byte what the same options give with `--max-steps K`.
 9. However long a program runs, the memory that its run takes is bounded by its text, its buffers and
    `--max-records`.
 10. A run is never stopped for the limit unless it has really made more than that many records.
 
 ## Other rules
 
+- If a value is stored twice with no read between, the first store is dead, and the second isn't
+  charged. Whoever removed both would lose the value.
+- A silent store that's then overwritten unread stays silent, and isn't also called dead.
+- A store that changes only some of its bytes, as when a counter goes up by one, has no silent bytes.
+  Dead bytes are counted one by one.
+- Storing zeros in a buffer that nothing has written or read isn't silent, although such a buffer
+  reads as zeros. So clearing a new buffer and then filling it shows as dead.
+- A store that's still unread when the run ends isn't dead, since nothing overwrote it.
+- A store that never runs still reserves a writer, on each path to its function. So 65,536 paths to a
+  function with 32,768 stores fault with "too many call paths", even if nothing is stored.
 - Recursion is folded. A call from a line that's already on the path goes back to that point of the
   path, so waste at every depth is charged together. The path in a fault's message is folded too.
 - A pair is one kind of waste, so two paths that cause both kinds are ranked twice.
@@ -52,3 +48,9 @@
   below 2^63, even after a minus sign, and a sum or product that doesn't fit in 64 signed bits is
   refused. So the lowest number is written `0x8000_0000_0000_0000`.
 - Assembly stops at the first mistake that it finds.
+- A signal that comes after the run has ended leaves its report whole and unchanged. The command still
+  ends by that signal, in place of any exit code, after any message about a fault, the limit on
+  records or lost output.
+- Assembling counts as reading the program's text, so a signal then gives no report. One that comes
+  while the buffers are being set up gives a report on 0 instructions.
+- A signal that was ignored when the command started, as SIGINT is after a script's `&`, stays ignored.
