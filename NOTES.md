@@ -52,5 +52,5 @@ None.
   ends by that signal, in place of any exit code, after any message about a fault, the limit on
   records or lost output.
 - Assembling counts as reading the program's text, so a signal then gives no report. One that comes
-  while the buffers are being set up gives a report on 0 instructions.
+  while the buffers are being set up does give one.
 - A signal that was ignored when the command started, as SIGINT is after a script's `&`, stays ignored.

@@ -35,7 +35,7 @@ and one field of many records shows as `8-11 (100 times, 16 apart)`.
 | `PROGRAM` | The assembly file, or `-` for standard input |
 | `-n N`, `--top N` | Show the N most wasteful pairs (10) |
 | `--ranges N` | List up to N ranges of offsets for a buffer (4), and count the bytes in the rest |
-| `--max-steps N` | Stop after N instructions, and report on those. Without it a run may never end |
+| `--max-steps N` | Stop after N instructions, and report on those. Without it a run may go on until Ctrl-C |
 | `--max-records N` | Stop once the run has made more than N records (10,000,000), and report on it so far. This bounds its memory (see Cost) |
 | `-q`, `--quiet` | Leave out what the program prints, which otherwise comes before the report |
 
@@ -43,6 +43,11 @@ It exits with 0 after a report, with 1 if the program faulted (the run so far is
 2 for a wrong option or a program that can't be read or assembled, with 3 if output was lost, and with
 4 if the run passed `--max-records`, even at the last instruction that `--max-steps` allows. If its
 reader goes away, as after `| head`, it exits quietly with 141.
+
+**Ctrl-C or SIGTERM** stops the run between two instructions. What it printed and its report are
+written in full, just as `--max-steps` would give them, and the command then ends by that signal, so a
+shell shows 130 or 143. A second Ctrl-C ends it at once, though two within 0.2 seconds count as one. A
+signal while the program's text is still being read ends it with no report.
 
 ## The machine
 
@@ -170,6 +175,7 @@ only tested, on generated accesses.
   instruction after another and counts them.
 - That the command gives the machine its limit, passes on what's printed, and exits with 4, and that
   such a run's output is what `--max-steps` gives. Memory in bytes, and the report's, is only measured.
+- All that's said about signals (test/signals.py, which needs Python 3).
 - That a run starts with its preset data, that division by zero and too many nested calls do fault, and
   that a fault's message gives the right cause.
 - The order of pairs that tie, turning marked bytes into each buffer's counts, offsets and picture,

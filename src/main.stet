@@ -1,9 +1,12 @@
 // The command: assembles a program, runs it, and prints what it printed and then the report.
 import cli
 import io
+import sockets
 import system
+import tasks
 import ./assembler
 import ./machine { Machine, default_max_records }
+import ./program { Program }
 import ./report
 
 // Runs an assembly program, and reports the stores that it wasted.
@@ -29,29 +32,51 @@ const exit_pipe_closed = 141  // What a shell shows for a program that SIGPIPE e
 // The program's output is passed on after each slice, so that it shows while a long run goes on.
 const slice_steps = 1 << 20
 
+fn can_go_on(run: Machine, options: Options) -> Bool {
+  run.state is :running and run.steps != options.max_steps and run.records() <= options.max_records
+}
+
+// A signal cancels the task at its next wait. That may have been a slow write, and yielding long
+// after a cancel would log a warning.
+fn is_interrupted() -> Bool { tasks.is_canceled() or not tasks.yield_now() }
+
+// A signal doesn't cut this short, however slow the reader is.
+fn write_in_full(bytes: [u8]) { tasks.uncanceled(forever, () => io.write_stdout(bytes)) }
+
 fn run_and_print(edit run: Machine, options: Options) {
   var last_printed: u8? = none
-  while run.state is :running
-      and run.steps != options.max_steps
-      and run.records() <= options.max_records {
+  while can_go_on(run, options) and not is_interrupted() {
     steps = options.max_steps.map(limit => min(limit - run.steps, slice_steps)) else slice_steps
     run.run(steps, options.max_records)
     printed = run.take_printed()
     if options.quiet or printed.is_empty() { continue }
-    io.write_stdout(printed)
+    write_in_full(printed)
     last_printed = printed.last()
   }
 
   // A blank line parts the report from the program's output.
   if last_printed is some(last) {
-    io.write_stdout(if last == '\n' { "\n" } else { "\n\n" })
+    write_in_full(if last == '\n' { "\n" } else { "\n\n" })
   }
 
-  io.write_stdout(report.text(run, report.Limits { pairs: options.top, ranges: options.ranges }))
+  write_in_full(report.text(run, report.Limits { pairs: options.top, ranges: options.ranges }))
 }
 
 fn complain(exit_code: u8, message: Str) -> u8 {
   io.report(exit_code, "wasted: {system.unquoted_line(message)}")
+}
+
+// Returns the exit code.
+fn profile(take assembled: Program, options: Options) -> u8 {
+  var run = Machine(assembled)
+  run_and_print(edit run, options) catch e {
+    if e.reason is :closed { return exit_pipe_closed }
+    return complain(exit_output_lost, "the output is incomplete: {e}")
+  }
+
+  if report.fault_text(run) is some(fault) { return complain(exit_faulted, fault) }
+  if run.records() <= options.max_records { return 0 }
+  complain(exit_too_many_records, report.limit_text(options.max_records))
 }
 
 fn main() -> u8 {
@@ -66,13 +91,8 @@ fn main() -> u8 {
     return complain(exit_bad_input, "{name}:{mistake.line}:{mistake.column}: {mistake.message}")
   }
 
-  var run = Machine(assembled)
-  run_and_print(edit run, options) catch e {
-    if e.reason is :closed { return exit_pipe_closed }
-    return complain(exit_output_lost, "the output is incomplete: {e}")
-  }
-
-  if report.fault_text(run) is some(fault) { return complain(exit_faulted, fault) }
-  if run.records() <= options.max_records { return 0 }
-  complain(exit_too_many_records, report.limit_text(options.max_records))
+  (exit_code, received) =
+    sockets.until_signal([:int, :term], forever, () => profile(assembled, options))
+  if received is some(signal) { Signals.exit_with_signal(signal) }
+  exit_code
 }

@@ -1,4 +1,5 @@
 // These tests run the real main on a simulated computer.
+import unix
 import server/scenarios { CommandResult, run_command, start_command }
 import ./model
 import ./model_report { squeezed }
@@ -156,6 +157,17 @@ test "a reader that goes away ends the tool with 141" with scenarios {
     process = start_command("greeter.asm")
     process.close_output()
     expect process.wait_for_exit(1m) == 141
+  })
+}
+
+test "a signal while the program is being read ends the tool with no report" with scenarios {
+  (signal, exit_code) = each((unix.SignalKind.int, 130), (unix.SignalKind.term, 143))
+  with_tool(() => {
+    process = start_command("-")
+    process.type_text(greeter)
+    expect process.wait_for_exit(1s) is none
+    process.signal(signal)
+    expect process.wait_for_exit(1s) == exit_code and process.stdout() == ""
   })
 }
 
