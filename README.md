@@ -44,10 +44,10 @@ It exits with 0 after a report, with 1 if the program faulted (the run so far is
 4 if the run passed `--max-records`, even at the last instruction that `--max-steps` allows. If its
 reader goes away, as after `| head`, it exits quietly with 141.
 
-**Ctrl-C or SIGTERM** stops the run between two instructions. What it printed and its report are
-written in full, just as `--max-steps` would give them, and the command then ends by that signal, so a
-shell shows 130 or 143. A second Ctrl-C ends it at once, though two within 0.2 seconds count as one. A
-signal while the program's text is still being read ends it with no report.
+**Ctrl-C or SIGTERM** stops the run between two instructions, within about a second. What it printed
+and its report are written in full, just as `--max-steps` would give them, and the command then ends by
+that signal, so a shell shows 130 or 143. A second Ctrl-C ends it at once, though two within 0.2
+seconds count as one. A signal while the program's text is still being read ends it with no report.
 
 ## The machine
 

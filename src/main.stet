@@ -29,8 +29,10 @@ const exit_output_lost = 3
 const exit_too_many_records = 4
 const exit_pipe_closed = 141  // What a shell shows for a program that SIGPIPE ended.
 
-// The program's output is passed on after each slice, so that it shows while a long run goes on.
+// After each slice of the run, the program's output is passed on and a signal is noticed. A slice
+// is limited in records too, since a call that makes one may search a path of 65,536 others.
 const slice_steps = 1 << 20
+const slice_records = 256
 
 fn can_go_on(run: Machine, options: Options) -> Bool {
   run.state is :running and run.steps != options.max_steps and run.records() <= options.max_records
@@ -47,7 +49,7 @@ fn run_and_print(edit run: Machine, options: Options) {
   var last_printed: u8? = none
   while can_go_on(run, options) and not is_interrupted() {
     steps = options.max_steps.map(limit => min(limit - run.steps, slice_steps)) else slice_steps
-    run.run(steps, options.max_records)
+    run.run(steps, min(options.max_records, run.records() + slice_records))
     printed = run.take_printed()
     if options.quiet or printed.is_empty() { continue }
     write_in_full(printed)

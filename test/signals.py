@@ -57,6 +57,22 @@ def test_a_signal_stops_an_endless_run():
             expect_stopped_by(sent, process)
 
 
+# Each call in the tree at the end of this chain searches 60,000 others for recursion, so a million
+# instructions take over a minute.
+def test_a_signal_stops_slow_instructions_promptly():
+    source = "device console 1\nfunc main\ncall f0\nret\n"
+    source += "".join(f"func f{i}\ncall f{i + 1}\nret\n" for i in range(60_000))
+    source += "func f60000\nstore1 [console], '>'\n"
+    source += "idle: add r1, r1, 1\nblt r1, 500_000, idle\n"  # This gets the '>' written.
+    source += "call g0\nret\n"
+    source += "".join(f"func g{i}\ncall g{i + 1}\ncall g{i + 1}\nret\n" for i in range(40))
+    with started(source + "func g40\nret\n") as process:
+        time.sleep(0.5)
+        process.send_signal(SIGINT)
+        rest, _ = process.communicate(timeout=2)
+        assert process.returncode == -SIGINT and rest.startswith(b"\n\nStopped after ")
+
+
 def test_nothing_printed_is_lost_to_a_slow_reader():
     with started(CHATTY) as process:
         time.sleep(0.5)  # The pipe fills, so the signal comes in the middle of a write.
@@ -92,6 +108,7 @@ def test_a_second_ctrl_c_ends_a_report_that_nobody_reads():
 
 
 test_a_signal_stops_an_endless_run()
+test_a_signal_stops_slow_instructions_promptly()
 test_nothing_printed_is_lost_to_a_slow_reader()
 test_a_signal_during_the_report_leaves_it_whole()
 test_a_second_ctrl_c_ends_a_report_that_nobody_reads()
