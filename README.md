@@ -157,8 +157,8 @@ recursion, so a chain of 60,000 different functions takes 4 seconds.
 - It starts with no records. A pair has at most one for a page, and only if it's charged a byte there.
 - The machine runs no instruction once it's past the limit on records that it's given. Until then it
   runs all those that it's asked to, unless the program ends or faults.
-- Under a limit of N, its lists and maps of paths, pairs and returns hold at most 2N + 65,553 items. Its
-  buffers and their shadow never grow, and it prints at most a byte for each instruction.
+- Under `--max-records N`, its lists and maps of paths, pairs and returns hold at most 2N + 65,553
+  items. Its buffers and their shadow never grow, and it prints at most a byte for each instruction.
 - Running instructions can't crash the profiler, unless a count passes 2^63 or the computer runs out of
   memory (see Cost).
 
@@ -173,8 +173,9 @@ only tested, on generated accesses.
   whether it's a buffer or a device, which all that's proved about devices depends on.
 - Arithmetic, which way a branch goes, how `sp` moves, the console, and the loop that runs one
   instruction after another and counts them.
-- That the command gives the machine its limit, passes on what's printed, and exits with 4, and that
-  such a run's output is what `--max-steps` gives. Memory in bytes, and the report's, is only measured.
+- That the command passes on what's printed as it goes, and carries on until the run passes
+  `--max-records`. That it then exits with 4, and its output is what `--max-steps` gives. Memory in
+  bytes, and what the report takes, are only measured.
 - All that's said about signals (test/signals.py, which needs Python 3).
 - That a run starts with its preset data, that division by zero and too many nested calls do fault, and
   that a fault's message gives the right cause.

@@ -46,6 +46,8 @@ fn is_interrupted() -> Bool { tasks.is_canceled() or not tasks.yield_now() }
 fn write_in_full(bytes: [u8]) { tasks.uncanceled(forever, () => io.write_stdout(bytes)) }
 
 fn run_and_print(edit run: Machine, options: Options) {
+  claim run.items_held() <= max((old run).items_held(), machine.max_items(options.max_records))
+
   var last_printed: u8? = none
   while can_go_on(run, options) and not is_interrupted() {
     steps = options.max_steps.map(limit => min(limit - run.steps, slice_steps)) else slice_steps
@@ -70,6 +72,8 @@ fn complain(exit_code: u8, message: Str) -> u8 {
 
 // Returns the exit code.
 fn profile(take assembled: Program, options: Options) -> u8 {
+  proved require assembled.is_well_formed()
+
   var run = Machine(assembled)
   run_and_print(edit run, options) catch e {
     if e.reason is :closed { return exit_pipe_closed }
