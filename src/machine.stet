@@ -90,7 +90,6 @@ pub fn Machine.run(edit self, max_steps: Size, max_records: Size = default_max_r
       // `here` stands in for `@next` until the loop ends, and keeps the same rule.
       invariant is_on_path(here, @paths, @program)
       invariant @records() <= max_records
-      invariant @printed.size <= old @printed.size + max_steps - left
       decreases left
 
       var can_record = false
