@@ -20,6 +20,9 @@ None.
 9. However long a program runs, the memory that its run takes is bounded by its text, its buffers and
    `--max-records`.
 10. A run is never stopped for the limit unless it has really made more than that many records.
+11. Every pair is in exactly one group, so the groups add up to the dead total and to the silent total.
+12. Grouping changes only the ranked entries and their "Not shown" line. The rest of the output, where
+    the run stops, and the exit code are the same.
 
 ## Other rules
 
@@ -34,11 +37,20 @@ None.
 - A store that never runs still reserves a writer, on each path to its function. So 65,536 paths to a
   function with 32,768 stores fault with "too many call paths", even if nothing is stored.
 - Recursion is folded. A call from a line that's already on the path goes back to that point of the
-  path, so waste at every depth is charged together. The path in a fault's message is folded too.
+  path. So with one recursive call, waste at every depth below the first is charged together. With
+  several, each order in which they can be nested without a repeat is a path of its own, and one dead
+  store in a function with five makes 326 pairs. `--by functions` puts those in one group. The path in
+  a fault's message is folded by line too, and is never shortened.
+- `--by functions` folds a pair's paths, which were already folded by line, and not the calls that were
+  really open.
+- A path that `--depth` cut and a whole one that reads the same are shortened alike.
+- Any `--depth` ranks groups, even one that cuts no path.
 - A pair is one kind of waste, so two paths that cause both kinds are ranked twice.
-- Of two pairs that tie, the one that wasted a byte earlier is ranked first.
-- A pair's buffers are listed worst first, and those that tie in the order that they were declared.
-- A silent store over a value that no store wrote is paired with `(initial value)`.
+- Of two pairs or groups that tie, the one that wasted a byte earlier is ranked first.
+- A pair's or a group's buffers are listed worst first, and those that tie in the order that they were
+  declared.
+- A silent store over a value that no store wrote is paired with `(initial value)`. Grouping leaves
+  that as it is, and it matches only itself.
 - A buffer's own section covers all the pairs, including those below `--top`. Buffers are in the
   order that they were declared, and one with no waste is left out.
 - A store that's partly over read bytes and partly over unread ones, and changes nothing, is silent
