@@ -1,5 +1,5 @@
-// Orders the pairs of call paths by how much they wasted.
-import ./cell { Waste }
+// Orders the pairs of call paths, or groups of them, by how much they wasted.
+import ./cell { Waste, Writer }
 import ./ledger { ByteCount, Pair, Patch, bytes_of_kind, bytes_of_pair }
 
 pub data Ranked { pair: Pair, bytes: ByteCount }
@@ -42,4 +42,30 @@ fn totals_by_pair(patches: [Patch]) -> Map<Pair, ByteCount> {
   for patch in patches { totals.get_or_insert(patch.pair, 0) += patch.bytes }
 
   totals
+}
+
+// Writers that are grouped together share a leader, so a group is known by a pair of leaders.
+pub data Group { leaders: Pair, bytes: ByteCount = 0, pair_count: Int = 0 }
+
+pub fn leaders_of(pair: Pair, leader: fn(Writer) -> Writer) -> Pair {
+  Pair { waste: pair.waste, earlier: leader(pair.earlier), later: leader(pair.later) }
+}
+
+// The most wasteful group is first. Of two that tie, the one that wasted a byte earlier is first.
+pub fn rank_groups(patches: [Patch], leader: fn(Writer) -> Writer) -> List<Group> {
+  var groups = totals_by_group(patches, leader).values()
+  groups.sort_by_int(group => -group.bytes)
+  groups
+}
+
+fn totals_by_group(patches: [Patch], leader: fn(Writer) -> Writer) -> Map<Pair, Group> {
+  var groups = Map<Pair, Group>()
+  for pair, bytes in totals_by_pair(patches) {
+    leaders = leaders_of(pair, leader)
+    edit group = groups.get_or_insert(leaders, Group { leaders })
+    group.bytes += bytes
+    group.pair_count += 1
+  }
+
+  groups
 }

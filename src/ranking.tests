@@ -26,3 +26,25 @@ test "each pair is ranked once, by all its bytes, and ties keep their order" (
     )
   )
 }
+
+type SixWriters = u32 where it <= 5
+
+test "a group has all the bytes of its pairs, and ties keep their order" (
+  charges: List<(Waste, SixWriters, SixWriters, FewBytes)>,
+) {
+  patches = charges.map(((waste, earlier, later, bytes)) => Patch {
+    pair: Pair { waste, earlier, later },
+    page: 0,
+    bytes,
+  })
+
+  expected = patches
+    .group_by(patch => (patch.pair.waste, patch.pair.earlier % 2, patch.pair.later % 2))
+    .map(((waste, earlier, later), members) => Group {
+      leaders: Pair { waste, earlier, later },
+      bytes: members.sum(patch => patch.bytes),
+      pair_count: Set.of(members.map(patch => patch.pair)).size,
+    })
+
+  expect rank_groups(patches, writer => writer % 2) == expected.sorted_by(group => -group.bytes)
+}
