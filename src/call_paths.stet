@@ -251,7 +251,7 @@ pub fn CallPaths.describe_writer(self, writer: Writer) -> Text {
 }
 
 // Returns the path and the line of the store that a writer stands for.
-fn CallPaths.store_of(self, writer: Writer) -> (PathId, Int) {
+pub fn CallPaths.store_of(self, writer: Writer) -> (PathId, Int) {
   claim @stands_for(writer, result.0, result.1)
 
   // A node with no stores shares its first writer with the next, so the last match is the owner.

@@ -8,19 +8,21 @@ import ./assembler
 import ./machine { Machine, default_max_records }
 import ./program { Program }
 import ./report
+import ./short_paths { Detail, Shortening }
 
 // Runs an assembly program, and reports the stores that it wasted.
 data Options {
   program: cli.FileOrDash,
-  top: Size = 10,                           // show the N most wasteful pairs
-  ranges: report.RangeCount = 4,            // list up to N ranges of offsets for a buffer
+  top: Size = 10,                           // show the N most wasteful pairs, or groups
+  ranges: report.RangeCount = 4,            // list up to N ranges of offsets, or of lines
+  detail: Detail = :stores,                 // group pairs by this much of their paths
   max_steps: Size?,                         // stop after N instructions, and report on those
   max_records: Size = default_max_records,  // stop once the run needs over N records
   quiet: Bool,                              // leave out what the program prints
 }
 
 Options is cli.Cli {
-  program as "PROGRAM", top as "-n --top", quiet as "-q --quiet"
+  program as "PROGRAM", top as "-n --top", detail as "--by", quiet as "-q --quiet"
 }
 
 const exit_faulted = 1
@@ -63,7 +65,8 @@ fn run_and_print(edit run: Machine, options: Options) {
     write_in_full(if last == '\n' { "\n" } else { "\n\n" })
   }
 
-  write_in_full(report.text(run, report.Limits { pairs: options.top, ranges: options.ranges }))
+  limits = report.Limits { entries: options.top, ranges: options.ranges }
+  write_in_full(report.text(run, limits, Shortening { detail: options.detail }))
 }
 
 fn complain(exit_code: u8, message: Str) -> u8 {

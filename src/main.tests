@@ -2,7 +2,7 @@
 import unix
 import server/scenarios { CommandResult, run_command, start_command }
 import ./model
-import ./model_report { squeezed }
+import ./model_report { Grouping, squeezed }
 import ./samples { Sample }
 
 const greeter = """
@@ -428,6 +428,124 @@ test "a generated program stops at the record that the plain profiler does" (
     } else {
       expect limited == run_command("- --max-steps 400", input: sample.source())
     }
+  })
+}
+
+const packet = """
+  buffer packet 48
+  buffer log 8
+  func main
+      call clear
+      call copy
+      store8 [log], 1
+      store8 [log], 2
+      call clear
+      ret
+  func clear
+      store8 [packet], 0
+      store8 [packet + 8], 0
+      store8 [packet + 16], 0
+      mov r1, 0
+      store8 [packet + 24], 0
+      store8 [packet + 32], 0
+      store8 [packet + 40], 0
+      ret
+  func copy
+      store8 [packet], 1
+      load8 r1, [packet]
+      store8 [packet + 8], 2
+      load8 r1, [packet + 8]
+      store8 [packet + 16], 3
+      load8 r1, [packet + 16]
+      store8 [packet + 24], 4
+      load8 r1, [packet + 24]
+      ret
+  """
+
+test "--by calls groups the stores of one call, and lists their lines" with scenarios {
+  expected = """
+    Finished after 31 instructions.
+
+    Bytes
+      stored in buffers  144
+        dead              56  38.9%  overwritten before being read
+        silent             0   0.0%  the value was already there
+      sent to devices      0         never waste
+
+    #1  32 dead bytes, 57.1% of the waste, from 4 pairs
+      written by       main:4 > clear:11-13, 15
+      overwritten by   main:5 > copy:20, 22, 24, 26
+      in packet        [#####################...........] 32 bytes
+                       at 0-31
+
+    #2  16 dead bytes, 28.6% of the waste, from 2 pairs
+      written by       main:4 > clear:16-17
+      overwritten by   main:8 > clear:16-17
+      in packet        [.....................###########] 16 bytes
+                       at 32-47
+
+    #3  8 dead bytes, 14.3% of the waste, from 1 pair
+      written by       main:6
+      overwritten by   main:7
+      in log           [########] 8 bytes
+                       at 0-7
+
+    Buffer packet, 48 bytes
+      dead             [################################] 48 bytes
+                       at 0-47
+
+    Buffer log, 8 bytes
+      dead             [########] 8 bytes
+                       at 0-7
+
+    A picture spans its buffer: # all these bytes had waste, + some did, . none did.
+
+    """
+  with_tool(() => {
+    expect run_command("--by calls -", input: packet) == CommandResult { stdout: expected }
+    expect run_command("--by stores -", input: packet) == run_command("-", input: packet)
+  })
+}
+
+test "a bad way to group is refused, by the option's name" with scenarios {
+  (option, value) = each(("--by", "lines"), ("--by", "Calls"))
+  with_tool(() => {
+    refused = run_command("{option} {value} greeter.asm")
+    expect refused.exit_code == 2 and refused.stdout == "" and refused.stderr.contains(option)
+  })
+}
+
+test "a generated program gets the plain profiler's groups" (
+  sample: Sample,
+  top: Top,
+  ranges: Ranges,
+  grouping: Grouping,
+) with scenarios {
+  expected = model_report.text(model.profile(sample.lines(), 400), top, ranges, grouping)
+  with_tool(() => {
+    options = "--top {top} --ranges {ranges} {grouping.options()}"
+    ran = run_command("- -q --max-steps 400 {options}", input: sample.source())
+    expect squeezed(ran.stdout) == squeezed(expected)
+  })
+}
+
+fn without_entries(ran: CommandResult) -> CommandResult {
+  kept = ran.stdout.split_text("\n\n").filter(section => {
+    not (section.contains("% of the waste") or section.starts_with("Not shown: "))
+  })
+
+  CommandResult { ..ran, stdout: kept.join("\n\n") }
+}
+
+test "grouping changes only the ranked entries, however the run ends" (
+  sample: Sample,
+  limit: u8,
+  grouping: Grouping,
+) with scenarios {
+  with_tool(() => {
+    command = "- --max-steps 400 --max-records {limit}"
+    grouped = run_command("{command} {grouping.options()}", input: sample.source())
+    expect without_entries(grouped) == without_entries(run_command(command, input: sample.source()))
   })
 }
 

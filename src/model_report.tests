@@ -81,16 +81,50 @@ fn summary(outcome: Outcome) -> Text {
     """
 }
 
-fn pair_sections(findings: [Finding], top: Int, max_ranges: Int) -> Text {
-  pairs = findings
-    .group_by(found => (copy found.kind, copy found.earlier, copy found.later))
+pub type By = stores | calls
+pub data Grouping { by: By = :stores }
+
+pub fn Grouping.options(self) -> Text { "--by {@by.name}" }
+
+fn Grouping.shorten(self, path: Str) -> Text {
+  if path == "(initial value)" or @by is :stores { path } else { path.cut_last(':').0 }
+}
+
+// One side of a group, given the whole path on that side for each of its wasted bytes.
+fn Grouping.side(self, paths: [Text], max_ranges: Int) -> Text {
+  short = @shorten(paths[0])
+  if short == "(initial value)" or @by is :stores { return short }
+  var lines = paths.filter_map(path => path.split(':').last()?.to_int()).sorted()
+  lines.dedup()
+  var runs = List<List<Int>>()
+  for line in lines {
+    if not lines.has(line - 1) { runs.push([]) }
+    runs[runs.size - 1].push(line)
+  }
+
+  listed = runs.first_items(max_ranges)
+  rest = lines.size - listed.sum(run => run.size)
+  texts = listed.map(run => if run.size == 1 { "{run[0]}" } else { "{run[0]}-{run[run.size - 1]}" })
+  "{short}:{texts.join(", ")}" + if rest == 0 { "" } else { " and {rest} more" }
+}
+
+fn ranked_sections(findings: [Finding], top: Int, max_ranges: Int, grouping: Grouping) -> Text {
+  is_grouped = grouping != Grouping {}
+  entries = findings
+    .group_by(
+      found => (copy found.kind, grouping.shorten(found.earlier), grouping.shorten(found.later))
+    )
     .values()
-    .sorted_by(pair => -pair.size)
+    .sorted_by(entry => -entry.size)
   var out = ""
-  for i, pair in pairs.first_items(top) {
-    Finding { kind, earlier, later, .. } = pair[0]
-    out.add("#{i + 1} {counted(pair.size, "{kind} byte")}, ")
-    out.add("{percent(pair.size, findings.size)} of the waste\n")
+  for i, entry in entries.first_items(top) {
+    kind = entry[0].kind
+    earlier = grouping.side(entry.map(found => copy found.earlier), max_ranges)
+    later = grouping.side(entry.map(found => copy found.later), max_ranges)
+    pairs = Set.of(entry.map(found => "{found.earlier}, {found.later}"))
+    out.add("#{i + 1} {counted(entry.size, "{kind} byte")}, ")
+    out.add("{percent(entry.size, findings.size)} of the waste")
+    out.add(if is_grouped { ", from {counted(pairs.size, "pair")}\n" } else { "\n" })
     out.add(
       if kind == "dead" {
         "written by {earlier}\noverwritten by {later}\n"
@@ -99,22 +133,23 @@ fn pair_sections(findings: [Finding], top: Int, max_ranges: Int) -> Text {
       }
     )
 
-    for area in Area.all.sorted_by(area => -pair.count(found => found.area == area)) {
-      out.add(area_rows("in {area.name}", pair, area, max_ranges))
+    for area in Area.all.sorted_by(area => -entry.count(found => found.area == area)) {
+      out.add(area_rows("in {area.name}", entry, area, max_ranges))
     }
 
     out.add("\n")
   }
 
-  if pairs.size <= top { return out }
-  rest = pairs[top..].sum(pair => pair.size)
-  out + "Not shown: {counted(pairs.size - top, "pair")} with {counted(rest, "byte")}.\n\n"
+  if entries.size <= top { return out }
+  rest = entries[top..].sum(entry => entry.size)
+  noun = if is_grouped { "group" } else { "pair" }
+  out + "Not shown: {counted(entries.size - top, noun)} with {counted(rest, "byte")}.\n\n"
 }
 
-pub fn text(outcome: Outcome, top: Int, max_ranges: Int) -> Text {
+pub fn text(outcome: Outcome, top: Int, max_ranges: Int, grouping: Grouping = Grouping {}) -> Text {
   findings = outcome.findings
   if findings.is_empty() { return summary(outcome) + "Nothing was wasted.\n" }
-  var out = summary(outcome) + pair_sections(findings, top, max_ranges)
+  var out = summary(outcome) + ranked_sections(findings, top, max_ranges, grouping)
   for area in Area.all {
     rows = ["dead", "silent"]
       .map(kind => {

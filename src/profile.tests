@@ -136,6 +136,6 @@ test "a damaged program is refused, or runs and is reported on" (damage: List<(u
 
   var run = Machine(assembled)
   run.run(500)
-  expect report.text(run, report.Limits { pairs: 10, ranges: 4 }).contains(" after ")
+  expect report.text(run, report.Limits { entries: 10, ranges: 4 }).contains(" after ")
   expect (report.fault_text(run) is not none) == (run.state is :faulted(_))
 }

@@ -1,22 +1,29 @@
 // Words the results of a run.
 import unicode
 import ./cell { Waste }
-import ./footprint { Footprint }
+import ./footprint { Footprint, Footprints }
 import ./ledger { Pair }
 import ./machine { Machine }
 import ./memory { BadAccess, Region }
 import ./ranking
+import ./short_paths { ShortPaths, Shortening }
 
 pub type RangeCount = Int where it > 0
 
-// How many pairs to show, and how many ranges of offsets to list for each buffer.
-pub data Limits { pairs: Size, ranges: RangeCount }
+// How many pairs or groups to show, and how many ranges of offsets or lines to put in each list.
+pub data Limits { entries: Size, ranges: RangeCount }
 
 const label_width = 16
 
-pub fn text(run: Machine, limits: Limits) -> Text {
+pub fn text(run: Machine, limits: Limits, shortening: Shortening = Shortening {}) -> Text {
   if run.memory.shadow.ledger.patches.is_empty() { return "{summary(run)}\nNothing was wasted.\n" }
-  "{summary(run)}\n{pair_sections(run, limits)}{buffer_sections(run, limits)}"
+  entries = if shortening.is_asked_for() {
+    group_sections(run, limits, shortening)
+  } else {
+    pair_sections(run, limits)
+  }
+
+  "{summary(run)}\n{entries}{buffer_sections(run, limits)}"
 }
 
 fn summary(run: Machine) -> Text {
@@ -44,7 +51,7 @@ fn pair_sections(run: Machine, limits: Limits) -> Text {
   patches = run.memory.shadow.ledger.patches
   ranked = ranking.rank(patches)
   all_waste = ranked.sum(entry => entry.bytes)
-  shown = ranked.first_items(limits.pairs)
+  shown = ranked.first_items(limits.entries)
   shown_pairs = Set.of(shown.map(entry => entry.pair))
   footprints = footprint.gather(run.memory.extents, patches, pair => if shown_pairs.has(pair) {
     some(pair)
@@ -54,34 +61,82 @@ fn pair_sections(run: Machine, limits: Limits) -> Text {
 
   var out = ""
   for i, entry in shown {
-    amount = counted(entry.bytes, "{entry.pair.waste.name} byte")
-    out.add("#{i + 1}  {amount}, {percent(entry.bytes, all_waste)} of the waste\n")
-    out.add(path_rows(run, entry.pair))
-    by_region = footprints[entry.pair]
-    for region in by_region.keys().sorted_by(region => (-by_region[region].wasted, region)) {
-      out.add(footprint_rows("in {run.program.regions[region].name}", by_region[region], limits))
-    }
-
-    out.add("\n")
+    Pair { waste, earlier, later } = entry.pair
+    out.add("{heading(i + 1, waste, entry.bytes, all_waste)}\n")
+    out.add(path_rows(waste, run.paths.describe_writer(earlier), run.paths.describe_writer(later)))
+    out.add("{buffer_rows(run, footprints[entry.pair], limits)}\n")
   }
 
   rest = ranked[shown.size..]
-  if not rest.is_empty() {
-    rest_bytes = rest.sum(entry => entry.bytes)
-    out.add("Not shown: {counted(rest.size, "pair")} with {counted(rest_bytes, "byte")}.\n\n")
+  out + not_shown(rest.size, "pair", rest.sum(entry => entry.bytes))
+}
+
+// Does the same for groups of pairs.
+fn group_sections(run: Machine, limits: Limits, shortening: Shortening) -> Text {
+  patches = run.memory.shadow.ledger.patches
+  paths = ShortPaths(run.paths, shortening)
+  ranked = ranking.rank_groups(patches, writer => paths.leader(writer))
+  all_waste = ranked.sum(group => group.bytes)
+  shown = ranked.first_items(limits.entries)
+
+  // Finding a pair's group is slow, so one pass collects both the stores and the footprints.
+  var stores = Map.of(shown, group => (group.leaders, StoreLines {}))
+  footprints = footprint.gather(run.memory.extents, patches, pair => {
+    leaders = ranking.leaders_of(pair, writer => paths.leader(writer))
+    edit lines = stores.get(leaders) else return none
+    if paths.line(pair.earlier) is some(line) { lines.earlier.add(line) }
+    if paths.line(pair.later) is some(line) { lines.later.add(line) }
+    some(leaders)
+  })
+
+  var out = ""
+  for i, group in shown {
+    Pair { waste, earlier, later } = group.leaders
+    lines = stores[group.leaders]
+    out.add(heading(i + 1, waste, group.bytes, all_waste))
+    out.add(", from {counted(group.pair_count, "pair")}\n")
+    out.add(
+      path_rows(
+        waste,
+        paths.describe(earlier, lines.earlier, limits.ranges),
+        paths.describe(later, lines.later, limits.ranges),
+      )
+    )
+    out.add("{buffer_rows(run, footprints[group.leaders], limits)}\n")
+  }
+
+  rest = ranked[shown.size..]
+  out + not_shown(rest.size, "group", rest.sum(group => group.bytes))
+}
+
+// The lines of the stores on each side of a group's pairs.
+data StoreLines { earlier: Set<Int> = Set(), later: Set<Int> = Set() }
+
+fn heading(rank: Int, waste: Waste, bytes: Int, all_waste: Int) -> Text {
+  "#{rank}  {counted(bytes, "{waste.name} byte")}, {percent(bytes, all_waste)} of the waste"
+}
+
+fn path_rows(waste: Waste, earlier: Str, later: Str) -> Text {
+  (earlier_role, later_role) = match waste {
+    :dead => ("written by", "overwritten by")
+    :silent => ("already set by", "stored again by")
+  }
+
+  row(earlier_role, earlier) + row(later_role, later)
+}
+
+fn buffer_rows(run: Machine, by_region: Footprints, limits: Limits) -> Text {
+  var out = ""
+  for region in by_region.keys().sorted_by(region => (-by_region[region].wasted, region)) {
+    out.add(footprint_rows("in {run.program.regions[region].name}", by_region[region], limits))
   }
 
   out
 }
 
-fn path_rows(run: Machine, pair: Pair) -> Text {
-  (earlier_role, later_role) = match pair.waste {
-    :dead => ("written by", "overwritten by")
-    :silent => ("already set by", "stored again by")
-  }
-
-  row(earlier_role, run.paths.describe_writer(pair.earlier))
-    + row(later_role, run.paths.describe_writer(pair.later))
+fn not_shown(count: Int, noun: Str, bytes: Int) -> Text {
+  if count == 0 { return "" }
+  "Not shown: {counted(count, noun)} with {counted(bytes, "byte")}.\n\n"
 }
 
 // Shows the waste of all the pairs, including those below the top, in each buffer that has some.
