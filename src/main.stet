@@ -8,7 +8,7 @@ import ./assembler
 import ./machine { Machine, default_max_records }
 import ./program { Program }
 import ./report
-import ./short_paths { Detail, Shortening }
+import ./short_paths { Depth, Detail, Shortening }
 
 // Runs an assembly program, and reports the stores that it wasted.
 data Options {
@@ -16,6 +16,7 @@ data Options {
   top: Size = 10,                           // show the N most wasteful pairs, or groups
   ranges: report.RangeCount = 4,            // list up to N ranges of offsets, or of lines
   detail: Detail = :stores,                 // group pairs by this much of their paths
+  depth: Depth?,                            // group pairs by the last N steps of their paths
   max_steps: Size?,                         // stop after N instructions, and report on those
   max_records: Size = default_max_records,  // stop once the run needs over N records
   quiet: Bool,                              // leave out what the program prints
@@ -66,7 +67,10 @@ fn run_and_print(edit run: Machine, options: Options) {
   }
 
   limits = report.Limits { entries: options.top, ranges: options.ranges }
-  write_in_full(report.text(run, limits, Shortening { detail: options.detail }))
+  write_in_full(report.text(run, limits, Shortening {
+    detail: options.detail,
+    depth: options.depth,
+  }))
 }
 
 fn complain(exit_code: u8, message: Str) -> u8 {

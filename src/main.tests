@@ -196,13 +196,16 @@ fn stopped_for_records(limit: Str, stdout: Str) -> CommandResult {
   CommandResult { exit_code: 4, stdout, stderr }
 }
 
-test "forty functions that each call the next twice are stopped, and reported on" with scenarios {
-  var forty = "buffer cell 8\nfunc main\n call f1\n ret\n"
+fn forty() -> Text {
+  var source = "buffer cell 8\nfunc main\n call f1\n ret\n"
   for i in 1..40 {
-    forty.add("func f{i}\n call f{i + 1}\n call f{i + 1}\n ret\n")
+    source.add("func f{i}\n call f{i + 1}\n call f{i + 1}\n ret\n")
   }
 
-  forty.add("func f40\n store8 [cell], 1\n ret\n")
+  source + "func f40\n store8 [cell], 1\n ret\n"
+}
+
+test "forty functions that each call the next twice are stopped, and reported on" with scenarios {
   expected = """
     Stopped after 1,643 instructions.
 
@@ -222,7 +225,7 @@ test "forty functions that each call the next twice are stopped, and reported on
 
     """
   with_tool(() => {
-    expect run_command("--max-records 1000 --top 0 -", input: forty)
+    expect run_command("--max-records 1000 --top 0 -", input: forty())
       == stopped_for_records("1,000 records", expected)
   })
 }
@@ -507,8 +510,209 @@ test "--by calls groups the stores of one call, and lists their lines" with scen
   })
 }
 
+test "--depth 1 groups by the two stores, and keeps kinds and initial values apart" with scenarios {
+  kinds = """
+    data mode 7, 7
+    buffer one 2
+    buffer two 4
+    device port 2
+    func main
+        mov r1, mode
+        call set
+        call set
+        load2 r2, [mode]
+        call set
+        mov r1, one
+        call set
+        call set
+        mov r1, two + 2
+        call set
+        call set
+        call set
+        mov r1, port
+        call set
+        call set
+        ret
+    func set
+        store2 [r1], 0x0707
+        ret
+    """
+  expected = """
+    Finished after 36 instructions.
+
+    Bytes
+      stored in buffers  16
+        dead              6  37.5%  overwritten before being read
+        silent            6  37.5%  the value was already there
+      sent to devices     4         never waste
+
+    #1  6 dead bytes, 50.0% of the waste, from 3 pairs
+      written by       set:23
+      overwritten by   set:23
+      in two           [..##] 4 bytes
+                       at 2-3
+      in one           [##] 2 bytes
+                       at 0-1
+
+    #2  4 silent bytes, 33.3% of the waste, from 2 pairs
+      already set by   set:23
+      stored again by  set:23
+      in mode          [##] 4 bytes
+                       at 0-1
+
+    #3  2 silent bytes, 16.7% of the waste, from 1 pair
+      already set by   (initial value)
+      stored again by  set:23
+      in mode          [##] 2 bytes
+                       at 0-1
+
+    Buffer mode, 2 bytes
+      silent           [##] 6 bytes
+                       at 0-1
+
+    Buffer one, 2 bytes
+      dead             [##] 2 bytes
+                       at 0-1
+
+    Buffer two, 4 bytes
+      dead             [..##] 4 bytes
+                       at 2-3
+
+    A picture spans its buffer: # all these bytes had waste, + some did, . none did.
+
+    """
+  with_tool(() => {
+    expect run_command("--depth 1 -", input: kinds) == CommandResult { stdout: expected }
+  })
+}
+
+test "of two groups that tie, the one that wasted a byte earlier is first" with scenarios {
+  tie = """
+    buffer a 4
+    buffer b 8
+    func main
+        call left
+        call right
+        call left
+        ret
+    func left
+        call small
+        ret
+    func right
+        store8 [b], 1
+        store8 [b], 2
+        ret
+    func small
+        call twice
+        ret
+    func twice
+        store4 [a], 1
+        store4 [a], 2
+        load4 r1, [a]
+        ret
+    """
+  expected = """
+    Finished after 23 instructions.
+
+    Bytes
+      stored in buffers  32
+        dead             16  50.0%  overwritten before being read
+        silent            0   0.0%  the value was already there
+      sent to devices     0         never waste
+
+    #1  8 dead bytes, 50.0% of the waste, from 2 pairs
+      written by       small:16 > twice:19
+      overwritten by   small:16 > twice:20
+      in a             [####] 8 bytes
+                       at 0-3
+
+    #2  8 dead bytes, 50.0% of the waste, from 1 pair
+      written by       main:5 > right:12
+      overwritten by   main:5 > right:13
+      in b             [########] 8 bytes
+                       at 0-7
+
+    Buffer a, 4 bytes
+      dead             [####] 8 bytes
+                       at 0-3
+
+    Buffer b, 8 bytes
+      dead             [########] 8 bytes
+                       at 0-7
+
+    A picture spans its buffer: # all these bytes had waste, + some did, . none did.
+
+    """
+  with_tool(() => {
+    expect run_command("--by calls --depth 2 -", input: tie) == CommandResult { stdout: expected }
+  })
+}
+
+test "a run that passes the limit on records gets the grouped report" with scenarios {
+  expected = """
+    Stopped after 1,643 instructions.
+
+    Bytes
+      stored in buffers  2,576
+        dead             2,568  99.7%  overwritten before being read
+        silent               0   0.0%  the value was already there
+      sent to devices        0         never waste
+
+    #1  1,288 dead bytes, 50.2% of the waste, from 161 pairs
+      written by       f39:158 > f40:162
+      overwritten by   f39:159 > f40:162
+      in cell          [########] 1,288 bytes
+                       at 0-7
+
+    #2  1,280 dead bytes, 49.8% of the waste, from 160 pairs
+      written by       f39:159 > f40:162
+      overwritten by   f39:158 > f40:162
+      in cell          [########] 1,280 bytes
+                       at 0-7
+
+    Buffer cell, 8 bytes
+      dead             [########] 2,568 bytes
+                       at 0-7
+
+    A picture spans its buffer: # all these bytes had waste, + some did, . none did.
+
+    """
+  with_tool(() => {
+    expect run_command("--by calls --depth 2 --max-records 1000 -", input: forty())
+      == stopped_for_records("1,000 records", expected)
+  })
+}
+
+test "a path that's cut is grouped with a whole one that reads the same" with scenarios {
+  again = """
+    buffer cell 1
+    func main
+        call twice
+        add r1, r1, 1
+        bge r1, 2, done
+        call main
+    done: ret
+    func twice
+        store1 [cell], 1
+        store1 [cell], 2
+        load1 r2, [cell]
+        ret
+    """
+  with_tool(() => {
+    expect run_command("--depth 2 -", input: again).stdout
+      .contains("100.0% of the waste, from 2 pairs\n  written by       main:3 > twice:9\n")
+    expect run_command("--depth 3 -", input: again).stdout.count(", from 1 pair\n") == 2
+  })
+}
+
 test "a bad way to group is refused, by the option's name" with scenarios {
-  (option, value) = each(("--by", "lines"), ("--by", "Calls"))
+  (option, value) = each(
+    ("--by", "lines"),
+    ("--by", "Calls"),
+    ("--depth", "0"),
+    ("--depth", "-1"),
+    ("--depth", "x"),
+  )
   with_tool(() => {
     refused = run_command("{option} {value} greeter.asm")
     expect refused.exit_code == 2 and refused.stdout == "" and refused.stderr.contains(option)

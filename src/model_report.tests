@@ -82,12 +82,18 @@ fn summary(outcome: Outcome) -> Text {
 }
 
 pub type By = stores | calls
-pub data Grouping { by: By = :stores }
+pub type Depth = Int where 1 <= it <= 7
+pub data Grouping { by: By = :stores, depth: Depth? = none }
 
-pub fn Grouping.options(self) -> Text { "--by {@by.name}" }
+pub fn Grouping.options(self) -> Text {
+  "--by {@by.name}" + (@depth.map(depth => " --depth {depth}") else "")
+}
 
 fn Grouping.shorten(self, path: Str) -> Text {
-  if path == "(initial value)" or @by is :stores { path } else { path.cut_last(':').0 }
+  if path == "(initial value)" { return path }
+  kept = if @by is :stores { path } else { path.cut_last(':').0 }
+  steps = kept.split_text(" > ").list()
+  steps.last_items(@depth else steps.size).join(" > ")
 }
 
 // One side of a group, given the whole path on that side for each of its wasted bytes.
