@@ -510,6 +510,152 @@ test "--by calls groups the stores of one call, and lists their lines" with scen
   })
 }
 
+test "--top counts groups, and --ranges limits their lines" with scenarios {
+  expected = """
+    Finished after 31 instructions.
+
+    Bytes
+      stored in buffers  144
+        dead              56  38.9%  overwritten before being read
+        silent             0   0.0%  the value was already there
+      sent to devices      0         never waste
+
+    #1  32 dead bytes, 57.1% of the waste, from 4 pairs
+      written by       main > clear:11-13 and 1 more
+      overwritten by   main > copy:20 and 3 more
+      in packet        [#####################...........] 32 bytes
+                       at 0-31
+
+    Not shown: 2 groups with 24 bytes.
+
+    Buffer packet, 48 bytes
+      dead             [################################] 48 bytes
+                       at 0-47
+
+    Buffer log, 8 bytes
+      dead             [########] 8 bytes
+                       at 0-7
+
+    A picture spans its buffer: # all these bytes had waste, + some did, . none did.
+
+    """
+  with_tool(() => {
+    expect run_command("--by functions --top 1 --ranges 1 -", input: packet)
+      == CommandResult { stdout: expected }
+  })
+}
+
+test "--by functions folds recursion by name, before --depth cuts the path" with scenarios {
+  walk = """
+    buffer tmp 4
+    func main
+        call walk
+        ret
+    func walk
+        call note
+        bge r1, 2, out
+        add r1, r1, 1
+        call walk
+        call side
+        sub r1, r1, 1
+    out:
+        ret
+    func side
+        call walk
+        ret
+    func note
+        store4 [tmp], 0
+        store4 [tmp], 1
+        load4 r2, [tmp]
+        ret
+    """
+  expected = """
+    Finished after 69 instructions.
+
+    Bytes
+      stored in buffers  56
+        dead             28  50.0%  overwritten before being read
+        silent            0   0.0%  the value was already there
+      sent to devices     0         never waste
+
+    #1  28 dead bytes, 100.0% of the waste, from 5 pairs
+      written by       main > walk > note:18
+      overwritten by   main > walk > note:19
+      in tmp           [####] 28 bytes
+                       at 0-3
+
+    Buffer tmp, 4 bytes
+      dead             [####] 28 bytes
+                       at 0-3
+
+    A picture spans its buffer: # all these bytes had waste, + some did, . none did.
+
+    """
+  with_tool(() => {
+    expect run_command("--by functions --depth 3 -", input: walk)
+      == CommandResult { stdout: expected }
+  })
+}
+
+test "a store under five recursive calls makes 326 pairs, and one group" with scenarios {
+  source = "buffer cell 1\nfunc main\ncall walk\nret\n"
+    + "func walk\nstore1 [cell], 1\nstore1 [cell], 2\nload1 r2, [cell]\n"
+    + "bge r1, 5, done\nadd r1, r1, 1\n{"call walk\n".repeat(5)}sub r1, r1, 1\ndone: ret\n"
+  with_tool(() => {
+    expect run_command("--top 0 -", input: source).stdout.contains("Not shown: 326 pairs ")
+    expect run_command("--by functions -", input: source).stdout
+      .contains("100.0% of the waste, from 326 pairs\n  written by       main > walk:6\n")
+  })
+}
+
+test "a run that faults gets the grouped report, and the fault's whole path" with scenarios {
+  fault = """
+    buffer cell 2
+    device console 1
+    func main
+        store1 [console], 'x'
+        mov r1, 1
+        call work
+        mov r1, 0
+        call work
+        ret
+    func work
+        store2 [cell], 1
+        store2 [cell], 2
+        div r2, r1, r1
+        ret
+    """
+  stdout = """
+    x
+
+    Faulted after 11 instructions.
+
+    Bytes
+      stored in buffers  8
+        dead             6  75.0%  overwritten before being read
+        silent           0   0.0%  the value was already there
+      sent to devices    1         never waste
+
+    #1  6 dead bytes, 100.0% of the waste, from 3 pairs
+      written by       main > work:11-12
+      overwritten by   main > work:11-12
+      in cell          [##] 6 bytes
+                       at 0-1
+
+    Buffer cell, 2 bytes
+      dead             [##] 6 bytes
+                       at 0-1
+
+    A picture spans its buffer: # all these bytes had waste, + some did, . none did.
+
+    """
+  stderr = "wasted: fault at main:8 > work:13: division by zero\n"
+  with_tool(() => {
+    expect run_command("--by functions -", input: fault)
+      == CommandResult { exit_code: 1, stdout, stderr }
+  })
+}
+
 test "--depth 1 groups by the two stores, and keeps kinds and initial values apart" with scenarios {
   kinds = """
     data mode 7, 7

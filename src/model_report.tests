@@ -81,7 +81,7 @@ fn summary(outcome: Outcome) -> Text {
     """
 }
 
-pub type By = stores | calls
+pub type By = stores | calls | functions
 pub type Depth = Int where 1 <= it <= 7
 pub data Grouping { by: By = :stores, depth: Depth? = none }
 
@@ -92,7 +92,13 @@ pub fn Grouping.options(self) -> Text {
 fn Grouping.shorten(self, path: Str) -> Text {
   if path == "(initial value)" { return path }
   kept = if @by is :stores { path } else { path.cut_last(':').0 }
-  steps = kept.split_text(" > ").list()
+  var steps = List<Text>()
+  for step in kept.split_text(" > ") {
+    name = step.cut(':').0
+    if @by is :functions and steps.find(name) is some(i) { steps.truncate(i) }
+    steps.push(if @by is :functions { name } else { step })
+  }
+
   steps.last_items(@depth else steps.size).join(" > ")
 }
 

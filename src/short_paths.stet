@@ -4,7 +4,7 @@ import ./cell { Writer, no_writer }
 import ./tails { Step }
 
 // What a shortened path still tells apart.
-pub type Detail = stores | calls
+pub type Detail = stores | calls | functions
 
 // How many steps to keep at the end of a path, counting the store's.
 pub type Depth = Int where it > 0
@@ -16,20 +16,30 @@ pub fn Shortening.is_asked_for(self) -> Bool { @detail is not :stores or @depth 
 pub type ShortPaths {
   paths: read CallPaths,
   shortening: Shortening,
+  steps: List<Step>,  // For each path, its last step after any folding.
   // For each path, the first that shortens alike, leaving aside the line of any store. The two end
   // in the same function.
   first_alike: List<PathId>,
 }
 
 pub fn ShortPaths.new(paths: CallPaths, shortening: Shortening) -> ShortPaths {
-  first_alike = match shortening.depth {
-    none => List.filled_by(paths.nodes.size, id => u32(id))
-    some(1) => tails.first_alike(steps_of(paths, node => node.function), 1)
-    // The last call's line also says which function the store's step is in.
-    some(depth) => tails.first_alike(steps_of(paths, node => node.call_line), depth - 1)
+  Shortening { detail, depth } = shortening
+  steps = if detail is :functions {
+    folded_by_name(paths)
+  } else if depth == 1 {
+    steps_of(paths, node => node.function)
+  } else {
+    steps_of(paths, node => node.call_line)
   }
 
-  ShortPaths { paths, shortening, first_alike }
+  first_alike = match (detail, depth) {
+    (:functions, _) | (_, some(1)) => tails.first_alike(steps, depth else steps.size)
+    // The last call's line also says which function the store's step is in.
+    (_, some(length)) => tails.first_alike(steps, length - 1)
+    (_, none) => List.filled_by(steps.size, id => u32(id))
+  }
+
+  ShortPaths { paths, shortening, steps, first_alike }
 }
 
 fn steps_of(paths: CallPaths, label: fn(call_paths.Node) -> Int) -> List<Step> {
@@ -37,6 +47,30 @@ fn steps_of(paths: CallPaths, label: fn(call_paths.Node) -> Int) -> List<Step> {
     label: label(paths.nodes[id]),
     before: if id == root { none } else { paths.nodes[id].parent },
   })
+}
+
+// Labels each path with its function. If its caller's folded path has that already, it takes the
+// place of that step.
+fn folded_by_name(paths: CallPaths) -> List<Step> {
+  var steps = List<Step>(), is_seen = List.filled(paths.functions.size, false)
+  for step in steps_of(paths, node => node.function) {
+    // A function's first path needs no search, which keeps a long chain of them quick.
+    found = if is_seen[step.label] { find_on_path(steps, step.before, step.label) } else { none }
+    steps.push(found else step)
+    is_seen[step.label] = true
+  }
+
+  steps
+}
+
+fn find_on_path(steps: [Step], path: PathId?, label: Int) -> Step? {
+  var at = path
+  while at is some(id) {
+    if steps[id].label == label { return steps[id] }
+    at = steps[id].before
+  }
+
+  none
 }
 
 // Returns the first writer whose path shortens as this one's does.
@@ -56,14 +90,14 @@ pub fn ShortPaths.line(self, writer: Writer) -> Int? {
 pub fn ShortPaths.describe(self, leader: Writer, lines: Set<Int>, max_ranges: Int) -> Text {
   if leader == no_writer { return @paths.describe_writer(leader) }
   var at = @paths.store_of(leader).0
-  var steps: List<Text> = ["{@name(at)}:{lines_text(lines, max_ranges)}"]
-  while at != root and steps.size != @shortening.depth {
-    node = @paths.nodes[at]
-    steps.push("{@name(node.parent)}:{node.call_line}")
-    at = node.parent
+  var texts: List<Text> = ["{@name(at)}:{lines_text(lines, max_ranges)}"]
+  while @steps[at].before is some(caller) and texts.size != @shortening.depth {
+    line = if @shortening.detail is :functions { "" } else { ":{@paths.nodes[at].call_line}" }
+    texts.push("{@name(caller)}{line}")
+    at = caller
   }
 
-  steps.reversed().join(" > ")
+  texts.reversed().join(" > ")
 }
 
 fn ShortPaths.name(self, path: PathId) -> Str { @paths.functions[@paths.nodes[path].function].name }
