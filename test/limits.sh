@@ -61,3 +61,21 @@ code=0
 [ "$code" = 4 ] || { echo "expected exit code 4, but got $code"; exit 1; }
 expect_text out 'Stopped after 16,666,639 instructions.'
 expect_text err '10,000,000 records'
+
+# Its 3,333,324 pairs go from one call in f38 to the other, each way in turn.
+code=0
+"$PROGRAM" forty.asm --max-steps 20000000 --by calls --depth 2 > out 2> err || code=$?
+[ "$code" = 4 ] || { echo "expected exit code 4, but got $code"; exit 1; }
+expect_text out 'Stopped after 16,666,639 instructions.'
+expect_text out '#1  13,333,296 dead bytes, 50.0% of the waste, from 1,666,662 pairs'
+expect_text out '#2  13,333,296 dead bytes, 50.0% of the waste, from 1,666,662 pairs'
+
+# In a chain of 60,000 functions that each overwrite one cell, no two paths shorten alike.
+awk 'BEGIN {
+  print "buffer cell 8\nfunc main\ncall f1\nret"
+  for (i = 1; i < 60000; i++) print "func f" i "\nstore8 [cell], 1\ncall f" i + 1 "\nret"
+  print "func f60000\nstore8 [cell], 1\nret"
+}' > chain.asm
+"$PROGRAM" chain.asm --by functions --depth 32767 > out
+expect_text out 'written by       main > f1 > f2:10'
+expect_text out 'Not shown: 59,989 groups with 479,912 bytes.'

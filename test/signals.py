@@ -43,11 +43,13 @@ def output_with(*options):
 
 
 # Reads the rest of the output, which has to be what --max-steps gives.
-def expect_stopped_by(sent, process):
+def expect_stopped_by(sent, process, *options):
     rest, errors = process.communicate(timeout=60)
     assert (process.returncode, errors) == (-sent, b""), (process.returncode, errors)
     steps = re.search(rb"\nStopped after ([\d,]+) instructions\.\n", rest)[1].replace(b",", b"")
-    assert b">" + rest == output_with("--max-steps", steps), f"not as with --max-steps {steps}"
+    expected = output_with(*options, "--max-steps", steps)
+    assert b">" + rest == expected, f"not as with --max-steps {steps}"
+    return rest
 
 
 def test_a_signal_stops_an_endless_run():
@@ -55,6 +57,13 @@ def test_a_signal_stops_an_endless_run():
         with started(ENDLESS) as process:
             process.send_signal(sent)
             expect_stopped_by(sent, process)
+
+
+def test_a_signal_gives_the_grouped_report():
+    with started(ENDLESS, "--by", "functions") as process:
+        process.send_signal(SIGINT)
+        report = expect_stopped_by(SIGINT, process, "--by", "functions")
+        assert b" of the waste, from 1 pair\n" in report
 
 
 # Each call in the tree at the end of this chain searches 60,000 others for recursion, so a million
@@ -108,6 +117,7 @@ def test_a_second_ctrl_c_ends_a_report_that_nobody_reads():
 
 
 test_a_signal_stops_an_endless_run()
+test_a_signal_gives_the_grouped_report()
 test_a_signal_stops_slow_instructions_promptly()
 test_nothing_printed_is_lost_to_a_slow_reader()
 test_a_signal_during_the_report_leaves_it_whole()
