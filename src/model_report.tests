@@ -89,7 +89,7 @@ pub fn Grouping.options(self) -> Text {
   "--by {@by.name}" + (@depth.map(depth => " --depth {depth}") else "")
 }
 
-fn Grouping.shorten(self, path: Str) -> Text {
+pub fn Grouping.shorten(self, path: Str) -> Text {
   if path == "(initial value)" { return path }
   kept = if @by is :stores { path } else { path.cut_last(':').0 }
   var steps = List<Text>()
@@ -103,7 +103,7 @@ fn Grouping.shorten(self, path: Str) -> Text {
 }
 
 // One side of a group, given the whole path on that side for each of its wasted bytes.
-fn Grouping.side(self, paths: [Text], max_ranges: Int) -> Text {
+pub fn Grouping.side(self, paths: [Text], max_ranges: Int) -> Text {
   short = @shorten(paths[0])
   if short == "(initial value)" or @by is :stores { return short }
   var lines = paths.filter_map(path => path.split(':').last()?.to_int()).sorted()
