@@ -33,8 +33,10 @@ and one field of many records shows as `8-11 (100 times, 16 apart)`.
 | Option | Meaning |
 |-|-|
 | `PROGRAM` | The assembly file, or `-` for standard input |
-| `-n N`, `--top N` | Show the N most wasteful pairs (10) |
-| `--ranges N` | List up to N ranges of offsets for a buffer (4), and count the bytes in the rest |
+| `-n N`, `--top N` | Show the N most wasteful pairs, or groups (10) |
+| `--ranges N` | List up to N ranges of offsets for a buffer (4), and count the bytes in the rest. So too for a group's lines |
+| `--by stores`, `--by calls`, `--by functions` | Group pairs by this much of their paths (`stores`, which is all of it). See Groups |
+| `--depth N` | Group pairs by the last N steps of their paths, where N is at least 1 |
 | `--max-steps N` | Stop after N instructions, and report on those. Without it a run may go on until Ctrl-C |
 | `--max-records N` | Stop once the run has made more than N records (10,000,000), and report on it so far. This bounds its memory (see Cost) |
 | `-q`, `--quiet` | Leave out what the program prints, which otherwise comes before the report |
@@ -48,6 +50,38 @@ reader goes away, as after `| head`, it exits quietly with 141.
 and its report are written in full, just as `--max-steps` would give them, and the command then ends by
 that signal, so a shell shows 130 or 143. A second Ctrl-C ends it at once, though two within 0.2
 seconds count as one. A signal while the program's text is still being read ends it with no report.
+
+## Groups
+
+One cause is often split over many pairs, as by an unrolled loop or by recursion. Two options shorten
+each path, and pairs form one **group** if they're the same kind of waste, their earlier paths shorten
+alike, and their later paths do too.
+
+| Option | What's left of `main:4 > draw:9 > fill:20` |
+|-|-|
+| `--by stores` | All of it |
+| `--by calls` | `main:4 > draw:9 > fill` |
+| `--by functions` | `main > draw > fill` |
+| `--depth 2` | `draw:9 > fill:20` |
+| `--by functions --depth 1` | `fill` |
+
+`--by functions` also folds recursion by name. Reading from `main`, a name that's already there cuts the
+path back to it, so `main > a > b > a > c` becomes `main > a > c`. `--depth` applies after that. A
+shorter path stays whole, and nothing marks a cut one.
+
+With `--by calls`, `--by functions` or any `--depth`, the report ranks groups in place of pairs.
+examples/packet.asm has four pairs of 16.7%, which `tmp/wasted --by calls examples/packet.asm` shows as:
+
+    #1  3,200 dead bytes, 66.9% of the waste, from 4 pairs
+      written by       main:9 > clear:17-20
+      overwritten by   main:10 > copy:27, 29, 31, 33
+      in packet        [#####################...........] 3,200 bytes
+                       at 0-31
+
+The last step lists the lines of the group's stores on that side, and "and N more" counts the lines
+past `--ranges`. A group's bytes are the sum of its pairs', and its picture and offsets show every byte
+that any of them affected. All pairs are grouped before `--top` applies. The rest of the output and the
+exit code stay the same, and records are still counted by pair.
 
 ## The machine
 
@@ -119,6 +153,18 @@ and 6 GB if the loop is unrolled into 64 stores, since each makes its own pair. 
 `--max-records 34000000`. The first time that a path makes a call, the whole path is searched for
 recursion, so a chain of 60,000 different functions takes 4 seconds.
 
+**Grouping** is done after the run, even one that a signal stopped. These are whole runs at the default
+limit, with the report, on a faster machine than the times above:
+
+| The program | Not grouped | `--by calls` | `--by functions` | The slowest `--depth` tried |
+|-|-|-|-|-|
+| Forty functions that each call the next twice | 2.2 s, 1.0 GB | 2.8 s, 1.2 GB | 3.3 s, 1.1 GB | 4.5 s, 1.4 GB |
+| A chain of 60,000 that each overwrite one cell | 2.7 s, 0.06 GB | 2.7 s, 0.06 GB | 2.7 s, 0.07 GB | 2.7 s, 0.07 GB |
+
+Ten million different pairs, each its own group, take 2.2 GB, or 3.5 GB with all 256 MiB of buffers.
+Millions of long paths are the slowest to group: putting the forty functions at the end of a chain of
+500 takes 7 seconds, or 16 with `--by functions` or `--depth 512`.
+
 ## What's proved, and what's tested
 
 **Proved of any one instruction,** in any program that the assembler accepts:
@@ -162,6 +208,13 @@ recursion, so a chain of 60,000 different functions takes 4 seconds.
 - Running instructions can't crash the profiler, unless a count passes 2^63 or the computer runs out of
   memory (see Cost).
 
+**Proved of groups,** given which writers' paths shorten alike:
+
+- Every pair is in exactly one group, with the pairs of its kind that match it on both sides. A group
+  has all their bytes, the worst is first, and the groups add up to the dead and the silent total.
+- The search for paths that end alike matches two just if the last N steps that it's given for them are
+  the same, or they're shorter and the same in full. Making those steps from a call path is only tested.
+
 **Proved of one byte,** over any history of loads and stores: leaving out the stores to it that are
 called dead or silent changes nothing that's read from it. That this carries over to all of memory is
 only tested, on generated accesses.
@@ -181,10 +234,13 @@ only tested, on generated accesses.
   that a fault's message gives the right cause.
 - The order of pairs that tie, turning marked bytes into each buffer's counts, offsets and picture,
   spelling out a path, and the rest of the report.
+- What `--by` drops and folds, how `--depth` counts steps, and a group's lines, count of pairs and place
+  in a tie. That grouping changes nothing else in the output, or the exit code, and doesn't crash.
 - That damaged programs don't crash the assembler, the setting up of the machine, or the report. The
   indexes and sums there are checked at run time, as is that the buffers fit in 256 MiB.
 
 Generated programs have loops, recursion, a stack, preset data, a device, faults and accesses of every
 width, some of which cross a page. The command's report on each, apart from the spacing of its columns,
 is compared with that of a plain profiler that shares no code with it (src/model.tests and
-src/model_report.tests). So are the number of records, and the instruction at which a limit stops it.
+src/model_report.tests). So are its grouped reports, the number of records, and the instruction at which
+a limit stops it.

@@ -913,3 +913,14 @@ test "the examples" with scenarios {
     expect run_command("- --max-steps 250000", input: particles).stdout.bytes == particles_report
   })
 }
+
+const packet_loop: [u8] = embed "../examples/packet.asm"
+const packet_loop_report: [u8] = embed "../test/expected/packet.txt"
+
+// 100 * 32 bytes are dead, and 99 * 16 are silent.
+test "the example of groups" with scenarios {
+  with_tool(() => {
+    expect run_command("- --by calls --max-steps 5000", input: packet_loop).stdout.bytes
+      == packet_loop_report
+  })
+}
