@@ -2,7 +2,11 @@
 
 ## Open questions
 
-None.
+- Should `--unread` count anything in a run that's stopped by `--max-steps`, `--max-records` or a signal?
+  The ticket says "once the run is over". But a stopped program may have been about to read those
+  bytes, so calling them dead would break rule 5. For now such a run gets the report that it has without
+  the option, so a program that loops forever never shows its unread bytes. To count them, rule 5 would
+  have to cover only the instructions that were run.
 
 ## Rules that must always hold
 
@@ -13,7 +17,8 @@ None.
    called silent.
 5. If I leave out every byte that's called wasted, my program still reads the same values.
 6. Waste is charged to the two call paths that wrote and overwrote it, at the bytes where it
-   happened, and the pairs add up to the totals.
+   happened, and the pairs add up to the totals. For a byte that `--unread` counts, the later path is
+   `(end of run)`.
 7. No program, however broken, crashes the profiler or reaches memory that it didn't declare.
 8. When the limit on records or a signal stops a run after K instructions, standard output is byte
    for byte what the same options give with `--max-steps K`.
@@ -23,6 +28,8 @@ None.
 11. Every pair is in exactly one group, so the groups add up to the dead total and to the silent total.
 12. Grouping changes only the ranked entries and their "Not shown" line. The rest of the output, where
     the run stops, and the exit code are the same.
+13. `--unread` only adds pairs. Every pair that a run has without it has the same bytes with it. It makes
+    no records, and changes neither where a run stops nor its exit code.
 
 ## Other rules
 
@@ -33,7 +40,9 @@ None.
   Dead bytes are counted one by one.
 - Storing zeros in a buffer that nothing has written or read isn't silent, although such a buffer
   reads as zeros. So clearing a new buffer and then filling it shows as dead.
-- A store that's still unread when the run ends isn't dead, since nothing overwrote it.
+- A store that's still unread when the run ends is dead only with `--unread`. That counts a run that
+  faults as over, since its program can read nothing more.
+- `--unread` doesn't count a byte whose last store was silent (rule 2), or a device's register (rule 3).
 - A store that never runs still reserves a writer, on each path to its function. So 65,536 paths to a
   function with 32,768 stores fault with "too many call paths", even if nothing is stored.
 - Recursion is folded. A call from a line that's already on the path goes back to that point of the
@@ -46,11 +55,12 @@ None.
 - A path that `--depth` cut and a whole one that reads the same are shortened alike.
 - Any `--depth` ranks groups, even one that cuts no path.
 - A pair is one kind of waste, so two paths that cause both kinds are ranked twice.
-- Of two pairs or groups that tie, the one that wasted a byte earlier is ranked first.
+- Of two pairs or groups that tie, the one that wasted a byte earlier is ranked first. Unread bytes are
+  wasted after all others, buffer by buffer as declared, and lowest offset first.
 - A pair's or a group's buffers are listed worst first, and those that tie in the order that they were
   declared.
 - A silent store over a value that no store wrote is paired with `(initial value)`. Grouping leaves
-  that as it is, and it matches only itself.
+  that as it is, and it matches only itself. So too for `(end of run)`.
 - A buffer's own section covers all the pairs, including those below `--top`. Buffers are in the
   order that they were declared, and one with no waste is left out.
 - A store that's partly over read bytes and partly over unread ones, and changes nothing, is silent
