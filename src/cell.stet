@@ -34,7 +34,7 @@ pub fn Cell.writer(self) -> Writer { @bits / 2 }
 pub fn Cell.was_read(self) -> Bool { @bits % 2 == 1 }
 
 // A store wrote this byte, and it's still open whether that was waste.
-pub spec fn Cell.is_pending(self) -> Bool { @writer() != no_writer and not @was_read() }
+pub fn Cell.is_pending(self) -> Bool { @writer() != no_writer and not @was_read() }
 
 pub fn Cell.after_load(self) -> Cell {
   claim result.writer() == @writer() and result.was_read()

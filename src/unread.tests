@@ -1,0 +1,43 @@
+test "a byte is counted for its last store, unless it was read, preset or stored silently" {
+  stored = cell.blank.after_store(7, false)
+  cells = [
+    cell.blank,
+    cell.preset,
+    stored,
+    stored.after_load(),
+    stored.after_load().after_store(5, true),
+    stored.after_store(3, true),
+    cell.preset.after_store(7, false),
+  ]
+  expect count(cells).map((writer, bytes) => (Int(writer), Int(bytes))) == [(7, 2), (3, 1)]
+}
+
+type FewWriters = u32 where it <= 3
+type Length = Int where 1 <= it <= 200
+
+// The stretches are long enough to fill a word, and to cross words and pages.
+test "the patches and the counts have each unread byte once" (
+  stretches: List<(FewWriters, Bool, Length)>,
+) {
+  var cells = List<Cell>(), expected = List<(Pair, Int)>()
+  for (writer, was_read, length) in stretches {
+    for _ in 0..length {
+      if writer != 0 and not was_read { expected.push((pair_of(writer), cells.size)) }
+      cells.push(Cell.new(writer, was_read))
+    }
+  }
+
+  var found = List<(Pair, Int)>()
+  each_patch(cells, patch => {
+    offsets =
+      List.filled_by(page_size, i => i).filter(i => (patch.affected[i / 64] >> (i % 64)) & 1 == 1)
+    expect patch.bytes == offsets.size > 0
+    for offset in offsets {
+      found.push((patch.pair, Int(patch.page) * page_size + offset))
+    }
+  })
+
+  expect found == expected
+  expect count(cells).map((writer, bytes) => (pair_of(writer), Int(bytes)))
+    == expected.group_by(byte => byte.0).map((pair, bytes) => (pair, Int(bytes.size)))
+}
