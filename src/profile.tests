@@ -86,7 +86,7 @@ test "waste is charged to the call paths that a plain model names" (bodies: [Bod
   run.run(100_000)
   expect run.state is :finished
   ledger = run.memory.shadow.ledger
-  ranked = ranking.rank(ledger.patches)
+  ranked = ranking.rank(ledger.patches, Map())
   found: Charges = Map.of(ranked, entry => {
     earlier = run.paths.describe_writer(entry.pair.earlier)
     ((entry.pair.waste, earlier, run.paths.describe_writer(entry.pair.later)), entry.bytes)
@@ -109,7 +109,7 @@ test "a program with loops, recursion and faults runs as the plain profiler says
 
   var counts = Map<(Text, Text, Text), Int>()
   for found in expected.findings { counts.increment((found.kind, found.earlier, found.later)) }
-  ranked = ranking.rank(run.memory.shadow.ledger.patches).map(entry => {
+  ranked = ranking.rank(run.memory.shadow.ledger.patches, Map()).map(entry => {
     earlier = run.paths.describe_writer(entry.pair.earlier)
     later = run.paths.describe_writer(entry.pair.later)
     ((Text(entry.pair.waste.name), earlier, later), Int(entry.bytes))

@@ -1,11 +1,13 @@
 // Orders the pairs of call paths, or groups of them, by how much they wasted.
 import ./cell { Waste, Writer }
 import ./ledger { ByteCount, Pair, Patch, bytes_of_kind, bytes_of_pair }
+import ./unread { Counts, pair_of }
 
 pub data Ranked { pair: Pair, bytes: ByteCount }
 
-// The most wasteful pair is first. Of two that tie, the one that wasted a byte earlier is first.
-pub fn rank(patches: [Patch]) -> List<Ranked> {
+// The most wasteful pair is first. Of two that tie, the one that wasted a byte earlier is first,
+// and unread bytes are wasted last.
+pub fn rank(patches: [Patch], unread: Counts) -> List<Ranked> {
   // Every pair that was charged is ranked once, with all its bytes, and no other is.
   claim every pair: Pair {
     result.count(entry => entry.pair == pair) == if is_charged(patches, pair) { 1 } else { 0 }
@@ -22,6 +24,7 @@ pub fn rank(patches: [Patch]) -> List<Ranked> {
   claim every i in 1..result.size { result[i - 1].bytes >= result[i].bytes }
 
   var ranked = totals_by_pair(patches).map((pair, bytes) => Ranked { pair, bytes })
+  for writer, bytes in unread { ranked.push(Ranked { pair: pair_of(writer), bytes }) }
   ranked.sort_by_int(entry => -entry.bytes)
   ranked
 }
@@ -52,7 +55,7 @@ pub fn leaders_of(pair: Pair, leader: fn(Writer) -> Writer) -> Pair {
 }
 
 // The most wasteful group is first. Of two that tie, the one that wasted a byte earlier is first.
-pub fn rank_groups(patches: [Patch], leader: fn(Writer) -> Writer) -> List<Group> {
+pub fn rank_groups(patches: [Patch], unread: Counts, leader: fn(Writer) -> Writer) -> List<Group> {
   // Every pair that was charged is in exactly one group, and every group has such a pair.
   claim every leaders: Pair {
     result.count(group => group.leaders == leaders)
@@ -71,7 +74,7 @@ pub fn rank_groups(patches: [Patch], leader: fn(Writer) -> Writer) -> List<Group
 
   claim every i in 1..result.size { result[i - 1].bytes >= result[i].bytes }
 
-  totals = totals_by_group(patches, leader)
+  totals = totals_by_group(patches, unread, leader)
   var groups = totals.map((leaders, total) => Group {
     leaders,
     bytes: total.bytes,
@@ -102,7 +105,11 @@ spec fn bytes_of_group(patches: [Patch], leader: fn(Writer) -> Writer, leaders: 
 
 data Total { bytes: ByteCount = 0, pair_count: Int = 0 }
 
-fn totals_by_group(patches: [Patch], leader: fn(Writer) -> Writer) -> Map<Pair, Total> {
+fn totals_by_group(
+  patches: [Patch],
+  unread: Counts,
+  leader: fn(Writer) -> Writer,
+) -> Map<Pair, Total> {
   claim every leaders: Pair { result.has(leaders) == has_member(patches, leader, leaders) }
   claim every leaders: Pair {
     (result.get(leaders)?.bytes else 0) == bytes_of_group(patches, leader, leaders)
@@ -127,6 +134,12 @@ fn totals_by_group(patches: [Patch], leader: fn(Writer) -> Writer) -> Map<Pair, 
     edit total = totals.get_or_insert(leaders_of(patch.pair, leader), Total {})
     total.bytes += patch.bytes
     if counted.add(patch.pair) { total.pair_count += 1 }
+  }
+
+  for writer, bytes in unread {
+    edit total = totals.get_or_insert(leaders_of(pair_of(writer), leader), Total {})
+    total.bytes += bytes
+    total.pair_count += 1
   }
 
   totals

@@ -12,7 +12,7 @@ test "each pair is ranked once, by all its bytes, and ties keep their order" (
     bytes,
   })
 
-  ranked = rank(patches)
+  ranked = rank(patches, Counts())
   expect patches.all(patch => ranked.count(entry => entry.pair == patch.pair) == 1)
   for entry in ranked {
     expect entry.bytes
@@ -46,5 +46,25 @@ test "a group has all the bytes of its pairs, and ties keep their order" (
       pair_count: Set.of(members.map(patch => patch.pair)).size,
     })
 
-  expect rank_groups(patches, writer => writer % 2) == expected.sorted_by(group => -group.bytes)
+  expect rank_groups(patches, Counts(), writer => writer % 2)
+    == expected.sorted_by(group => -group.bytes)
+}
+
+test "unread bytes are ranked as if they were wasted last" (
+  charges: List<(Waste, SixWriters, FewWriters, FewBytes)>,
+  left: List<(SixWriters, FewBytes)>,
+) {
+  patches = charges.map(((waste, earlier, later, bytes)) => Patch {
+    pair: Pair { waste, earlier, later: later + 1 },
+    page: 0,
+    bytes,
+  })
+
+  var counts = Counts()
+  for (writer, bytes) in left { counts.get_or_insert(writer, 0) += bytes }
+  all_patches =
+    patches + left.map(((writer, bytes)) => Patch { pair: pair_of(writer), page: 0, bytes })
+  expect rank(patches, counts) == rank(all_patches, Counts())
+  expect rank_groups(patches, counts, writer => writer % 2)
+    == rank_groups(all_patches, Counts(), writer => writer % 2)
 }

@@ -49,7 +49,7 @@ fn summary(run: Machine) -> Text {
 // Shows the most wasteful pairs, and adds up the rest. Each section ends with a blank line.
 fn pair_sections(run: Machine, limits: Limits) -> Text {
   patches = run.memory.shadow.ledger.patches
-  ranked = ranking.rank(patches)
+  ranked = ranking.rank(patches, Map())
   all_waste = ranked.sum(entry => entry.bytes)
   shown = ranked.first_items(limits.entries)
   shown_pairs = Set.of(shown.map(entry => entry.pair))
@@ -75,7 +75,7 @@ fn pair_sections(run: Machine, limits: Limits) -> Text {
 fn group_sections(run: Machine, limits: Limits, shortening: Shortening) -> Text {
   patches = run.memory.shadow.ledger.patches
   paths = ShortPaths(run.paths, shortening)
-  ranked = ranking.rank_groups(patches, writer => paths.leader(writer))
+  ranked = ranking.rank_groups(patches, Map(), writer => paths.leader(writer))
   all_waste = ranked.sum(group => group.bytes)
   shown = ranked.first_items(limits.entries)
 
