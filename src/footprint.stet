@@ -1,6 +1,8 @@
 // The parts of a buffer where waste happened, as a list of ranges and as a small picture.
+import ./cell { Cell }
 import ./ledger { PageBits, Patch, page_size }
 import ./memory { Extent, RegionSize }
+import ./unread
 
 // `wasted` counts a byte each time that it was wasted. `pages` counts from the buffer's start.
 pub type Footprint {
@@ -13,23 +15,35 @@ pub type Footprint {
 pub type Footprints = Map<Size, Footprint>
 
 // Merges the patches of the pairs that `group` gives the same key, and skips those it gives none.
+// Those of the unread bytes in `cells` are included.
 pub fn gather<K: Key + Copy>(
   extents: [Extent],
   patches: [Patch],
+  cells: [Cell],
   group: fn(ledger.Pair) -> K?,
 ) -> Map<K, Footprints> {
   var groups = Map<K, Footprints>()
   for patch in patches {
-    key = group(patch.pair) else continue
-    position = Int(patch.page) * page_size
-    region = extents.partition_point(extent => extent.start <= position) - 1
-    extent = extents[region]
-    edit footprint =
-      groups.get_or_insert(key, Map()).get_or_insert(region, Footprint { size: extent.size })
-    footprint.add((position - extent.start) / page_size, patch)
+    if group(patch.pair) is some(key) {
+      add_patch(edit groups.get_or_insert(key, Map()), extents, patch)
+    }
   }
 
+  unread.each_patch(cells, patch => {
+    if group(patch.pair) is some(key) {
+      add_patch(edit groups.get_or_insert(key, Map()), extents, patch)
+    }
+  })
+
   groups
+}
+
+fn add_patch(edit footprints: Footprints, extents: [Extent], patch: Patch) {
+  position = Int(patch.page) * page_size
+  region = extents.partition_point(extent => extent.start <= position) - 1
+  extent = extents[region]
+  edit footprint = footprints.get_or_insert(region, Footprint { size: extent.size })
+  footprint.add((position - extent.start) / page_size, patch)
 }
 
 fn Footprint.add(edit self, page: Int, patch: Patch) {

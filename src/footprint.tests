@@ -10,7 +10,7 @@ fn footprint_of(size: RegionSize, offsets: [Int]) -> Footprint {
   ]
   var charges = Ledger()
   for offset in offsets { charges.charge(any_pair, 512 + offset, 1) }
-  gather(extents, charges.patches, _ => some(0))[0][1]
+  gather(extents, charges.patches, [], _ => some(0))[0][1]
 }
 
 // Each x in the pattern is an affected byte.
@@ -49,7 +49,7 @@ test "waste is split by buffer, and a byte's repeats are counted" {
   charges.charge(Pair { ..any_pair, later: 3 }, 1, 1)
   charges.charge(Pair { ..any_pair, waste: :silent }, 2, 1)
   groups =
-    gather(extents, charges.patches, pair => if pair.waste is :dead { some(0) } else { none })
+    gather(extents, charges.patches, [], pair => if pair.waste is :dead { some(0) } else { none })
   expect groups.size == 1
   expect groups[0].map((region, found) => "{region}: {found.wasted} at {found.ranges(9)}")
     == ["1: 1 at 0", "0: 4 at 0-1, 599"]

@@ -17,6 +17,7 @@ data Options {
   ranges: report.RangeCount = 4,            // list up to N ranges of offsets, or of lines
   detail: Detail = :stores,                 // group pairs by this much of their paths
   depth: Depth?,                            // group pairs by the last N steps of their paths
+  unread: Bool,                             // count unread bytes as dead, if the program ends
   max_steps: Size?,                         // stop after N instructions, and report on those
   max_records: Size = default_max_records,  // stop once the run needs over N records
   quiet: Bool,                              // leave out what the program prints
@@ -67,10 +68,8 @@ fn run_and_print(edit run: Machine, options: Options) {
   }
 
   limits = report.Limits { entries: options.top, ranges: options.ranges }
-  write_in_full(report.text(run, limits, Shortening {
-    detail: options.detail,
-    depth: options.depth,
-  }))
+  shortening = Shortening { detail: options.detail, depth: options.depth }
+  write_in_full(report.text(run, limits, shortening, with_unread: options.unread))
 }
 
 fn complain(exit_code: u8, message: Str) -> u8 {

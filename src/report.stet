@@ -1,12 +1,13 @@
 // Words the results of a run.
 import unicode
-import ./cell { Waste }
+import ./cell { Cell, Waste }
 import ./footprint { Footprint, Footprints }
 import ./ledger { Pair }
 import ./machine { Machine }
 import ./memory { BadAccess, Region }
 import ./ranking
 import ./short_paths { ShortPaths, Shortening }
+import ./unread { Counts, end_of_run }
 
 pub type RangeCount = Int where it > 0
 
@@ -14,19 +15,39 @@ pub type RangeCount = Int where it > 0
 pub data Limits { entries: Size, ranges: RangeCount }
 
 const label_width = 16
+const end_of_run_text = "(end of run)"
 
-pub fn text(run: Machine, limits: Limits, shortening: Shortening = Shortening {}) -> Text {
-  if run.memory.shadow.ledger.patches.is_empty() { return "{summary(run)}\nNothing was wasted.\n" }
-  entries = if shortening.is_asked_for() {
-    group_sections(run, limits, shortening)
-  } else {
-    pair_sections(run, limits)
-  }
+// The cells whose unread bytes are reported as dead, and the counts of those bytes.
+data Unread { cells: [Cell], counts: Counts }
 
-  "{summary(run)}\n{entries}{buffer_sections(run, limits)}"
+// A program that was stopped may have been about to read its bytes, so they aren't called dead.
+fn find_unread(run: Machine, is_asked_for: Bool) -> Unread {
+  if not is_asked_for or run.state is :running { return Unread { cells: [], counts: Counts() } }
+  cells = run.memory.shadow.cells
+  Unread { cells, counts: unread.count(cells) }
 }
 
-fn summary(run: Machine) -> Text {
+pub fn text(
+  run: Machine,
+  limits: Limits,
+  shortening: Shortening = Shortening {},
+  with_unread: Bool = false,
+) -> Text {
+  left = find_unread(run, with_unread)
+  if run.memory.shadow.ledger.patches.is_empty() and left.counts.is_empty() {
+    return "{summary(run, left)}\nNothing was wasted.\n"
+  }
+
+  entries = if shortening.is_asked_for() {
+    group_sections(run, left, limits, shortening)
+  } else {
+    pair_sections(run, left, limits)
+  }
+
+  "{summary(run, left)}\n{entries}{buffer_sections(run, left, limits)}"
+}
+
+fn summary(run: Machine, left: Unread) -> Text {
   ending = match run.state {
     :finished => "Finished"
     :running => "Stopped"
@@ -34,7 +55,7 @@ fn summary(run: Machine) -> Text {
   }
 
   stored = run.memory.buffer_bytes_stored
-  dead = run.memory.shadow.ledger.total(:dead)
+  dead = run.memory.shadow.ledger.total(:dead) + left.counts.values().sum()
   silent = run.memory.shadow.ledger.total(:silent)
   rows: List<List<Text>> = [
     ["stored in buffers", stored.with_commas()],
@@ -47,23 +68,27 @@ fn summary(run: Machine) -> Text {
 }
 
 // Shows the most wasteful pairs, and adds up the rest. Each section ends with a blank line.
-fn pair_sections(run: Machine, limits: Limits) -> Text {
+fn pair_sections(run: Machine, left: Unread, limits: Limits) -> Text {
   patches = run.memory.shadow.ledger.patches
-  ranked = ranking.rank(patches, Map())
+  ranked = ranking.rank(patches, left.counts)
   all_waste = ranked.sum(entry => entry.bytes)
   shown = ranked.first_items(limits.entries)
   shown_pairs = Set.of(shown.map(entry => entry.pair))
-  footprints = footprint.gather(run.memory.extents, patches, pair => if shown_pairs.has(pair) {
-    some(pair)
-  } else {
-    none
+  footprints = footprint.gather(run.memory.extents, patches, left.cells, pair => {
+    if shown_pairs.has(pair) { some(pair) } else { none }
   })
 
   var out = ""
   for i, entry in shown {
     Pair { waste, earlier, later } = entry.pair
     out.add("{heading(i + 1, waste, entry.bytes, all_waste)}\n")
-    out.add(path_rows(waste, run.paths.describe_writer(earlier), run.paths.describe_writer(later)))
+    later_path = if later == end_of_run {
+      end_of_run_text
+    } else {
+      run.paths.describe_writer(later)
+    }
+
+    out.add(path_rows(waste, run.paths.describe_writer(earlier), later_path))
     out.add("{buffer_rows(run, footprints[entry.pair], limits)}\n")
   }
 
@@ -72,16 +97,16 @@ fn pair_sections(run: Machine, limits: Limits) -> Text {
 }
 
 // Does the same for groups of pairs.
-fn group_sections(run: Machine, limits: Limits, shortening: Shortening) -> Text {
+fn group_sections(run: Machine, left: Unread, limits: Limits, shortening: Shortening) -> Text {
   patches = run.memory.shadow.ledger.patches
   paths = ShortPaths(run.paths, shortening)
-  ranked = ranking.rank_groups(patches, Map(), writer => paths.leader(writer))
+  ranked = ranking.rank_groups(patches, left.counts, writer => paths.leader(writer))
   all_waste = ranked.sum(group => group.bytes)
   shown = ranked.first_items(limits.entries)
 
   // Finding a pair's group is slow, so one pass collects both the stores and the footprints.
   var stores = Map.of(shown, group => (group.leaders, StoreLines {}))
-  footprints = footprint.gather(run.memory.extents, patches, pair => {
+  footprints = footprint.gather(run.memory.extents, patches, left.cells, pair => {
     leaders = ranking.leaders_of(pair, writer => paths.leader(writer))
     edit lines = stores.get(leaders) else return none
     if paths.line(pair.earlier) is some(line) { lines.earlier.add(line) }
@@ -95,13 +120,13 @@ fn group_sections(run: Machine, limits: Limits, shortening: Shortening) -> Text 
     lines = stores[group.leaders]
     out.add(heading(i + 1, waste, group.bytes, all_waste))
     out.add(", from {counted(group.pair_count, "pair")}\n")
-    out.add(
-      path_rows(
-        waste,
-        paths.describe(earlier, lines.earlier, limits.ranges),
-        paths.describe(later, lines.later, limits.ranges),
-      )
-    )
+    later_path = if later == end_of_run {
+      end_of_run_text
+    } else {
+      paths.describe(later, lines.later, limits.ranges)
+    }
+
+    out.add(path_rows(waste, paths.describe(earlier, lines.earlier, limits.ranges), later_path))
     out.add("{buffer_rows(run, footprints[group.leaders], limits)}\n")
   }
 
@@ -140,9 +165,9 @@ fn not_shown(count: Int, noun: Str, bytes: Int) -> Text {
 }
 
 // Shows the waste of all the pairs, including those below the top, in each buffer that has some.
-fn buffer_sections(run: Machine, limits: Limits) -> Text {
+fn buffer_sections(run: Machine, left: Unread, limits: Limits) -> Text {
   patches = run.memory.shadow.ledger.patches
-  footprints = footprint.gather(run.memory.extents, patches, pair => some(pair.waste))
+  footprints = footprint.gather(run.memory.extents, patches, left.cells, pair => some(pair.waste))
   var out = ""
   for index, region in run.program.regions {
     var rows = ""

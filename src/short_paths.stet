@@ -73,7 +73,8 @@ fn find_on_path(steps: [Step], path: PathId?, label: Int) -> Step? {
   none
 }
 
-// Returns the first writer whose path shortens as this one's does.
+// Returns the first writer whose path shortens as this one's does. The initial value and the end
+// of the run are both `no_writer`, on different sides of a pair, and match only themselves.
 pub fn ShortPaths.leader(self, writer: Writer) -> Writer {
   if writer == no_writer { return writer }
   (path, _) = @paths.store_of(writer)
@@ -81,7 +82,7 @@ pub fn ShortPaths.leader(self, writer: Writer) -> Writer {
   u32(@paths.nodes[@first_alike[path]].first_writer + site)
 }
 
-// Returns the line of a writer's store. The initial value has none.
+// Returns the line of a writer's store. The initial value and the end of the run have none.
 pub fn ShortPaths.line(self, writer: Writer) -> Int? {
   if writer == no_writer { none } else { @paths.store_of(writer).1 }
 }
