@@ -1264,3 +1264,83 @@ test "a program that reads all that it stores leaves nothing unread" with scenar
     expect run_command("--unread -", input: source) == CommandResult { stdout: expected }
   })
 }
+
+test "a silent store and a write to a device aren't dead for being unread" with scenarios {
+  with_tool(() => {
+    expect run_command("--unread -q greeter.asm") == CommandResult { stdout: greeter_report }
+  })
+}
+
+test "a run that faults counts its unread bytes, but not the store that faulted" with scenarios {
+  source = "buffer b 4\nfunc main\nstore2 [b], 1\nstore4 [b + 1], 2\nret"
+  expected = """
+    #1  2 dead bytes, 100.0% of the waste
+      written by       main:3
+      overwritten by   (end of run)
+      in b             [##..] 2 bytes
+                       at 0-1
+
+    Buffer b
+    """
+  with_tool(() => {
+    faulted = run_command("--unread -", input: source)
+    expect faulted.stdout.contains(expected)
+    expect faulted.exit_code == 1 and faulted.stderr == run_command("-", input: source).stderr
+  })
+}
+
+// After 1,539 instructions the table is clear, and the program is about to read its first 64 bytes.
+test "a run that's stopped doesn't call dead what its program may yet read" with scenarios {
+  limit = each("--max-records 0", "--max-steps 100", "--max-steps 1539", "--max-steps 1563")
+  with_tool(() => {
+    stopped = run_command("--unread {limit} -", input: cleared_table)
+    expect stopped.stdout.starts_with("Stopped after ")
+    expect stopped == run_command("{limit} -", input: cleared_table)
+  })
+}
+
+test "a program that ends at the last step that's allowed counts its unread bytes" with scenarios {
+  with_tool(() => {
+    expect run_command("--unread --max-steps 1564 -", input: cleared_table)
+      == run_command("--unread -", input: cleared_table)
+  })
+}
+
+test "a generated program gets the plain profiler's unread bytes" (
+  sample: Sample,
+  top: Top,
+  ranges: Ranges,
+  grouping: Grouping,
+) with scenarios {
+  outcome = model.profile(sample.lines(), 400, with_unread: true)
+  with_tool(() => {
+    command = "- -q --unread --max-steps 400 --top {top} --ranges {ranges}"
+    pairs = run_command(command, input: sample.source())
+    expect squeezed(pairs.stdout) == squeezed(model_report.text(outcome, top, ranges))
+    groups = run_command("{command} {grouping.options()}", input: sample.source())
+    expect squeezed(groups.stdout) == squeezed(model_report.text(outcome, top, ranges, grouping))
+  })
+}
+
+// Lists the ranked entries without their ranks and percentages.
+fn entries(report: Str) -> List<Text> {
+  report.split_text("\n\n").filter_map(section => {
+    (heading, rest) = section.cut_text("% of the waste")
+    rows = try rest
+    some("{try heading.cut_last(',').0.cut(' ').1}{rows}")
+  })
+}
+
+test "--unread only adds pairs, however the run ends" (sample: Sample, limit: u8) with scenarios {
+  with_tool(() => {
+    command = "- --top 9999 --max-steps 400 --max-records {limit}"
+    without = run_command(command, input: sample.source())
+    ran = run_command("{command} --unread", input: sample.source())
+    expect entries(ran.stdout).filter(entry => not entry.contains("(end of run)"))
+      == entries(without.stdout)
+
+    // This is what the program printed, and how many instructions it ran.
+    expect ran.stdout.cut_text("\nBytes\n").0 == without.stdout.cut_text("\nBytes\n").0
+    expect ran.exit_code == without.exit_code and ran.stderr == without.stderr
+  })
+}

@@ -1,4 +1,5 @@
 import ./ledger { Pair }
+import ./unread
 
 const buffer = region_address(0)
 const device = region_address(1)
@@ -126,9 +127,9 @@ fn perform(accesses: [Access]) -> (Memory, List<u8>) {
 
 data WastedByte { pair: Pair, target: Target, offset: Int }
 
-fn wasted_bytes(memory: Memory) -> Set<WastedByte> {
+fn wasted_bytes(patches: [ledger.Patch]) -> Set<WastedByte> {
   var wasted = Set<WastedByte>()
-  for patch in memory.shadow.ledger.patches {
+  for patch in patches {
     for i in 0..page_size {
       if (patch.affected[i / 64] >> (i % 64)) & 1 == 0 { continue }
       offset = Int(patch.page) % 2 * page_size + i
@@ -188,7 +189,7 @@ fn modeled_waste(history: [Access]) -> Set<WastedByte> {
 test "the waste is what a search of the whole history finds" (accesses: Accesses) {
   (memory, _) = perform(accesses)
   expected = modeled_waste(accesses)
-  expect wasted_bytes(memory) == expected
+  expect wasted_bytes(memory.shadow.ledger.patches) == expected
   for patch in memory.shadow.ledger.patches {
     expect patch.bytes == patch.affected.sum(word => word.count_ones())
   }
@@ -196,8 +197,14 @@ test "the waste is what a search of the whole history finds" (accesses: Accesses
 
 test "leaving out all the waste changes nothing that's read" (accesses: Accesses) {
   (memory, seen) = perform(accesses)
+  var patches = copy memory.shadow.ledger.patches
+  with_unread = each(false, true)
+  if with_unread {
+    unread.each_patch(memory.shadow.cells, patch => patches.push(patch))
+  }
+
   var left_out = Set<(Int, Int)>()
-  for byte in wasted_bytes(memory) {
+  for byte in wasted_bytes(patches) {
     writer = if byte.pair.waste is :dead { byte.pair.earlier } else { byte.pair.later }
     expect not left_out.has((Int(writer), byte.offset))  // No written byte is counted twice.
     left_out.add((Int(writer), byte.offset))

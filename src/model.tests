@@ -44,7 +44,12 @@ pub fn counted(count: Int, noun: Str) -> Text {
   if count == 1 { "1 {noun}" } else { "{count.with_commas()} {noun}s" }
 }
 
-pub fn profile(lines: [Code], max_steps: Int, max_records: Int = 10_000_000) -> Outcome {
+pub fn profile(
+  lines: [Code],
+  max_steps: Int,
+  max_records: Int = 10_000_000,
+  with_unread: Bool = false,
+) -> Outcome {
   var model = Model { lines: copy lines }
   for i, value in samples.settings_bytes {
     model.bytes[(:settings, i)] = Byte { value, is_known: true }
@@ -62,7 +67,24 @@ pub fn profile(lines: [Code], max_steps: Int, max_records: Int = 10_000_000) -> 
     if model.outcome.records.size > max_records { model.outcome.ending = :too_many_records }
   }
 
+  if with_unread and model.outcome.ending is :finished | :faulted(_) { model.find_unread() }
   model.outcome
+}
+
+fn Model.find_unread(edit self) {
+  for area in Area.all {
+    for offset in 0..area.size {
+      byte = @bytes.get((area, offset)) else continue
+      if area is :console or not byte.is_owed_a_read { continue }
+      @outcome.findings.push(Finding {
+        kind: "dead",
+        earlier: byte.writer,
+        later: "(end of run)",
+        area,
+        offset,
+      })
+    }
+  }
 }
 
 fn Model.find(self, line: Code, from: Int) -> Int {

@@ -90,7 +90,7 @@ pub fn Grouping.options(self) -> Text {
 }
 
 pub fn Grouping.shorten(self, path: Str) -> Text {
-  if path == "(initial value)" { return path }
+  if path is "(initial value)" | "(end of run)" { return path }
   kept = if @by is :stores { path } else { path.cut_last(':').0 }
   var steps = List<Text>()
   for step in kept.split_text(" > ") {
@@ -105,7 +105,7 @@ pub fn Grouping.shorten(self, path: Str) -> Text {
 // One side of a group, given the whole path on that side for each of its wasted bytes.
 pub fn Grouping.side(self, paths: [Text], max_ranges: Int) -> Text {
   short = @shorten(paths[0])
-  if short == "(initial value)" or @by is :stores { return short }
+  if short is "(initial value)" | "(end of run)" or @by is :stores { return short }
   var lines = paths.filter_map(path => path.split(':').last()?.to_int()).sorted()
   lines.dedup()
   var runs = List<List<Int>>()
