@@ -29,6 +29,21 @@ expect_text out '#1  268,435,455 dead bytes'
 expect_text out '[###############################+]'
 expect_text out 'at 0-268435454'
 
+# A loop that's unrolled into 64 stores leaves all of memory unread. Each store has bytes in every page,
+# which would be 33,554,432 records if they made any.
+awk 'BEGIN {
+  print "buffer all 256 * 1024 * 1024\nfunc main\nmov r1, all\nagain:"
+  for (i = 0; i < 64; i++) print "store8 [r1 + " 8 * i "], 1"
+  print "add r1, r1, 512\nblt r1, all.end, again\nret"
+}' > unrolled.asm
+"$PROGRAM" unrolled.asm --unread --max-records 0 > out
+expect_text out 'at 72-79 (524,288 times, 512 apart)'
+expect_text out 'Not shown: 54 pairs with 226,492,416 bytes.'
+expect_text out '[################################] 268,435,456 bytes'
+"$PROGRAM" unrolled.asm --unread --by calls > out
+expect_text out '#1  268,435,456 dead bytes, 100.0% of the waste, from 64 pairs'
+expect_text out 'written by       main:5-68'
+
 # Prints a program that reaches its last function by 2^$1 call paths. That has the line $3, and then
 # $2 stores.
 call_tree() {

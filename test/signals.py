@@ -66,6 +66,12 @@ def test_a_signal_gives_the_grouped_report():
         assert b" of the waste, from 1 pair\n" in report
 
 
+def test_a_run_that_a_signal_stops_counts_no_unread_bytes():
+    with started(ENDLESS, "--unread") as process:
+        process.send_signal(SIGINT)
+        assert b"(end of run)" not in expect_stopped_by(SIGINT, process, "--unread")
+
+
 # Each call in the tree at the end of this chain searches 60,000 others for recursion, so a million
 # instructions take over a minute.
 def test_a_signal_stops_slow_instructions_promptly():
@@ -118,6 +124,7 @@ def test_a_second_ctrl_c_ends_a_report_that_nobody_reads():
 
 test_a_signal_stops_an_endless_run()
 test_a_signal_gives_the_grouped_report()
+test_a_run_that_a_signal_stops_counts_no_unread_bytes()
 test_a_signal_stops_slow_instructions_promptly()
 test_nothing_printed_is_lost_to_a_slow_reader()
 test_a_signal_during_the_report_leaves_it_whole()
