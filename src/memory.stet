@@ -5,6 +5,7 @@
 import ./cell { Cell, Writer, no_writer }
 import ./ledger { Pair, Position, add_to_count, page_size, ram_size }
 import ./shadow { Shadow }
+import ./unread
 
 pub type Kind = buffer | device
 pub type RegionSize = Int where 1 <= it <= ram_size
@@ -46,6 +47,12 @@ pub type Memory {
       every at in extent.start..extent.end() {
         extent.kind is :buffer or not @shadow.ledger.marks(pair, at)
       }
+    }
+  }
+  // Nor is one ever left unread.
+  claim every extent in @extents {
+    every at in extent.start..extent.end() {
+      extent.kind is :buffer or not @shadow.cells[at].is_pending()
     }
   }
 
@@ -100,6 +107,13 @@ pub fn Memory.new(regions: [Region]) -> Memory {
 
 pub proof fn waste_is_at_most_what_was_stored(memory: Memory) {
   claim memory.shadow.ledger.charged_as(:dead) + memory.shadow.ledger.charged_as(:silent)
+    <= memory.buffer_bytes_stored
+}
+
+pub proof fn waste_with_unread_bytes_is_at_most_what_was_stored(memory: Memory) {
+  claim memory.shadow.ledger.charged_as(:dead)
+      + memory.shadow.ledger.charged_as(:silent)
+      + unread.count(memory.shadow.cells).values().sum()
     <= memory.buffer_bytes_stored
 }
 

@@ -22,6 +22,8 @@ data Unread { cells: [Cell], counts: Counts }
 
 // A program that was stopped may have been about to read its bytes, so they aren't called dead.
 fn find_unread(run: Machine, is_asked_for: Bool) -> Unread {
+  claim if run.state is :running { result.cells.is_empty() and result.counts.is_empty() }
+
   if not is_asked_for or run.state is :running { return Unread { cells: [], counts: Counts() } }
   cells = run.memory.shadow.cells
   Unread { cells, counts: unread.count(cells) }

@@ -5,6 +5,8 @@ import ./ledger { Ledger, Pair, Position, page_size }
 pub type Shadow { pub readonly cells: List<Cell>, pub readonly ledger: Ledger }
   // A pair only has a record for a page in which it has wasted a byte.
   claim @ledger.has_no_empty_patch()
+  // A store made each of them, so none can be taken for a pair that ends with the run.
+  claim every pair: Pair { pair.later != no_writer or @ledger.charged_to(pair) == 0 }
 
 pub fn Shadow.new(size: Position) -> Shadow {
   Shadow { cells: List.filled(size, cell.blank), ledger: Ledger() }

@@ -13,7 +13,16 @@ pub fn pair_of(writer: Writer) -> Pair { Pair { waste: :dead, earlier: writer, l
 // How many unread bytes each writer left. The one with the lowest position in RAM is first.
 pub type Counts = Map<Writer, ByteCount>
 
+spec fn left_by(cells: [Cell], writer: Writer) -> Int {
+  cells.count(cell => writer != no_writer and cell.writer() == writer and not cell.was_read())
+}
+
 pub fn count(cells: [Cell]) -> Counts {
+  // Each unread byte is counted once, for its last writer, and no other byte is.
+  claim every writer: Writer { (result.get(writer) else 0) == left_by(cells, writer) }
+  claim every _, bytes in result { bytes > 0 }
+  claim result.values().sum() == cells.count(cell => cell.is_pending())
+
   var counts = Counts()
   for cell in cells {
     if cell.is_pending() { counts.get_or_insert(cell.writer(), 0) += 1 }
