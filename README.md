@@ -2,7 +2,8 @@
 
 `wasted` runs an assembly program on a small invented machine, and finds two kinds of waste:
 
-- **Dead bytes** were stored, and then overwritten before anything read them.
+- **Dead bytes** were stored, and then overwritten before anything read them. `--unread` adds those
+  that were never read or overwritten.
 - **Silent bytes** belong to a store that changed nothing, over a value that had been read or preset.
 
 It charges each wasted byte to the two call paths that wrote and overwrote it, ranks those pairs, and
@@ -37,6 +38,7 @@ and one field of many records shows as `8-11 (100 times, 16 apart)`.
 | `--ranges N` | List up to N ranges of offsets for a buffer (4), and count the bytes in the rest. So too for a group's lines |
 | `--by stores`, `--by calls`, `--by functions` | Group pairs by this much of their paths (`stores`, which is all of it). See Groups |
 | `--depth N` | Group pairs by the last N steps of their paths, where N is at least 1 |
+| `--unread` | Also count as dead the bytes that are still unread when the program ends. See Unread bytes |
 | `--max-steps N` | Stop after N instructions, and report on those. Without it a run may go on until Ctrl-C |
 | `--max-records N` | Stop once the run has made more than N records (10,000,000), and report on it so far. This bounds its memory (see Cost) |
 | `-q`, `--quiet` | Leave out what the program prints, which otherwise comes before the report |
@@ -82,6 +84,27 @@ The last step lists the lines of the group's stores on that side, and "and N mor
 past `--ranges`. A group's bytes are the sum of its pairs', and its picture and offsets show every byte
 that any of them affected. All pairs are grouped before `--top` applies. The rest of the output and the
 exit code stay the same, and records are still counted by pair.
+
+## Unread bytes
+
+Some programs leave their results in memory, so a store that nothing reads or overwrites isn't usually
+called waste. With `--unread`, each byte that the program stored, and hasn't read since, is dead once
+the program has finished or faulted. It's charged to the path of its last store, with `(end of run)` as
+the later path. `tmp/wasted --unread examples/table.asm` shows:
+
+    #1  4,032 dead bytes, 100.0% of the waste
+      written by       main:5 > clear:15
+      overwritten by   (end of run)
+      in table         [+###############################] 4,032 bytes
+                       at 64-4095
+
+These are dead bytes like any others, in the totals, the ranking, the groups and their buffer's section.
+The option only adds pairs. They make no records, so it changes neither where a run stops nor its exit
+code. It doesn't count a byte that no store wrote, one whose last store was already called silent, or
+a device's register.
+
+**A run that's stopped counts no unread bytes,** whether by `--max-steps`, `--max-records` or a signal.
+Its program may have been about to read them, so it wouldn't be safe to leave those stores out.
 
 ## The machine
 
@@ -165,6 +188,20 @@ Ten million different pairs, each its own group, take 2.2 GB, or 3.5 GB with all
 Millions of long paths are the slowest to group: putting the forty functions at the end of a chain of
 500 takes 7 seconds, or 16 with `--by functions` or `--depth 512`.
 
+**`--unread`** searches the shadow after the run. These are whole runs that leave all 256 MiB unread,
+with the report, on that faster machine:
+
+| The program | Without it | `--unread` | `--unread --by calls` |
+|-|-|-|-|
+| A loop unrolled into 64 stores of 8 bytes | 0.3 s, 1.3 GB | 3.2 s, 1.8 GB | 3.1 s, 1.4 GB |
+| A loop unrolled into 64 stores of 1 byte | 1.7 s, 1.3 GB | 11 s, 1.8 GB | 15 s, 1.4 GB |
+| 64 stores of 8 bytes on each of 524,288 paths | 0.5 s, 1.4 GB | 6.5 s, 3.1 GB | 9.5 s, 2.8 GB |
+| A different writer for every byte | 2.9 s, 1.4 GB | 48 s, 14.6 GB | 62 s, 12.1 GB |
+
+Each pair that it adds takes about 50 bytes, and `--max-records` doesn't limit those, so the last row
+has the most that there can be. Showing all 64 pairs of the first row, by `--top 64`, takes 12 seconds
+and 4.3 GB.
+
 ## What's proved, and what's tested
 
 **Proved of any one instruction,** in any program that the assembler accepts:
@@ -215,9 +252,19 @@ Millions of long paths are the slowest to group: putting the forty functions at 
 - The search for paths that end alike matches two just if the last N steps that it's given for them are
   the same, or they're shorter and the same in full. Making those steps from a call path is only tested.
 
+**Proved of `--unread`,** given the shadow that a run leaves:
+
+- A byte is counted just if a store wrote it and it isn't marked as read, as it is by a load or a silent
+  store. It's counted once, for its last writer. No byte of a device is counted.
+- Dead, silent and unread bytes together are at most the bytes stored in buffers.
+- Every pair that's ranked without them is ranked once with them, and has the same bytes. Each pair
+  that's added has `(end of run)` as its later path.
+- The pairs, and the groups, still add up to the totals.
+- None are looked for in a run that was stopped.
+
 **Proved of one byte,** over any history of loads and stores: leaving out the stores to it that are
 called dead or silent changes nothing that's read from it. That this carries over to all of memory is
-only tested, on generated accesses.
+only tested, on generated accesses. So is leaving out the unread bytes too.
 
 **Only tested:**
 
@@ -236,11 +283,14 @@ only tested, on generated accesses.
   spelling out a path, and the rest of the report.
 - What `--by` drops and folds, how `--depth` counts steps, and a group's lines, count of pairs and place
   in a tie. That grouping changes nothing else in the output, or the exit code, and doesn't crash.
+- That `--unread` does look for unread bytes once a program has finished or faulted, and that the report
+  prints those counts. Their offsets, pictures and place in a tie, and that `(end of run)` is grouped
+  only with itself. That the option changes neither where a run stops nor its exit code.
 - That damaged programs don't crash the assembler, the setting up of the machine, or the report. The
   indexes and sums there are checked at run time, as is that the buffers fit in 256 MiB.
 
 Generated programs have loops, recursion, a stack, preset data, a device, faults and accesses of every
 width, some of which cross a page. The command's report on each, apart from the spacing of its columns,
 is compared with that of a plain profiler that shares no code with it (src/model.tests and
-src/model_report.tests). So are its grouped reports, the number of records, and the instruction at which
-a limit stops it.
+src/model_report.tests). So are its grouped reports, those with `--unread`, the number of records, and
+the instruction at which a limit stops it.

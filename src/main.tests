@@ -1344,3 +1344,13 @@ test "--unread only adds pairs, however the run ends" (sample: Sample, limit: u8
     expect ran.exit_code == without.exit_code and ran.stderr == without.stderr
   })
 }
+
+const table_example: [u8] = embed "../examples/table.asm"
+const table_example_report: [u8] = embed "../test/expected/table.txt"
+
+test "the example of unread bytes" with scenarios {
+  with_tool(() => {
+    expect run_command("- --unread --max-steps 5000", input: table_example).stdout.bytes
+      == table_example_report
+  })
+}
