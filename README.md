@@ -204,6 +204,9 @@ and 4.3 GB.
 
 ## What's proved, and what's tested
 
+The proofs take the machine's word for whether a run finished, faulted or was stopped. That it tells
+those apart rightly is only tested. So is the printing of every count below.
+
 **Proved of any one instruction,** in any program that the assembler accepts:
 
 - A store or a push makes one store, by the writer for its own line and call path. A load or a pop
@@ -222,7 +225,7 @@ and 4.3 GB.
 - It succeeds exactly if it's wholly inside a buffer or a device. It reads or writes its own bytes, and
   leaves the rest of memory and of the shadow alone.
 - A byte that has been read since its last store isn't called dead by the next.
-- A stored byte that's overwritten unread is counted as exactly one of dead and silent.
+- A byte that's stored in a buffer and overwritten unread is counted as dead or silent, and not both.
 - A store that changes memory is never called silent.
 - A write to a device register changes neither the shadow nor any count of waste.
 - Each wasted byte adds one to the pair made of its last writer and the new one, in its own page, and
@@ -239,32 +242,32 @@ and 4.3 GB.
 - The ranking has each pair once, with all its bytes and the worst first, and adds up to the totals.
 - It starts with no records. A pair has at most one for a page, and only if it's charged a byte there.
 - The machine runs no instruction once it's past the limit on records that it's given. Until then it
-  runs all those that it's asked to, unless the program ends or faults.
+  counts off all those that it's asked to run, unless it says that the program finished or faulted.
 - Under `--max-records N`, its lists and maps of paths, pairs and returns hold at most 2N + 65,553
   items. Its buffers and their shadow never grow, and it prints at most a byte for each instruction.
 - Running instructions can't crash the profiler, unless a count passes 2^63 or the computer runs out of
   memory (see Cost).
 
-**Proved of groups,** given which writers' paths shorten alike:
+**Proved of groups.** Shortening the paths, which decides what matches, is only tested.
 
 - Every pair is in exactly one group, with the pairs of its kind that match it on both sides. A group
   has all their bytes, the worst is first, and the groups add up to the dead and the silent total.
-- The search for paths that end alike matches two just if the last N steps that it's given for them are
-  the same, or they're shorter and the same in full. Making those steps from a call path is only tested.
+- Two lists of steps match at depth N exactly if their last N steps are the same. A shorter list matches
+  only one that's the same in full.
 
 **Proved of `--unread`,** given the shadow that a run leaves:
 
-- A byte is counted just if a store wrote it and it isn't marked as read, as it is by a load or a silent
-  store. It's counted once, for its last writer. No byte of a device is counted.
+- A byte is counted exactly if its last store wasn't silent, and nothing has read it since. It's counted
+  once, for that store. A byte that no store wrote isn't counted, and nor is a device's.
 - Dead, silent and unread bytes together are at most the bytes stored in buffers.
-- Every pair that's ranked without them is ranked once with them, and has the same bytes. Each pair
+- Every pair that's ranked without the option is ranked once with it, and has the same bytes. Each pair
   that's added has `(end of run)` as its later path.
 - The pairs, and the groups, still add up to the totals.
-- None are looked for in a run that was stopped.
+- No unread bytes are counted in a run that's reported as stopped.
 
 **Proved of one byte,** over any history of loads and stores: leaving out the stores to it that are
-called dead or silent changes nothing that's read from it. That this carries over to all of memory is
-only tested, on generated accesses. So is leaving out the unread bytes too.
+called dead or silent changes nothing that's read from it. That this holds for all of memory at once, and
+for the bytes that `--unread` adds, is only tested, on generated accesses.
 
 **Only tested:**
 
