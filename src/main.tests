@@ -1354,3 +1354,113 @@ test "the example of unread bytes" with scenarios {
       == table_example_report
   })
 }
+
+// Only `product` leads to the dead store. Its call of `operands` folds back to the one under `sum`.
+const evaluator = """
+  buffer cell 8
+  func main
+      call eval
+      ret
+  func eval
+      bne r1, 0, p
+      call sum
+      ret
+  p:  call product
+      ret
+  func sum
+      call operands
+      ret
+  func product
+      call operands
+      ret
+  func operands
+      call operand
+      ret
+  func operand
+      bne r1, 0, leaf
+      mov r1, 1
+      call eval
+      ret
+  leaf:
+      store8 [cell], 1
+      store8 [cell], 2
+      ret
+  """
+
+test "a recursive path shows where calls may be left out" with scenarios {
+  (options, pairs, path) = each(
+    ("", "", "main:3 > eval:7 > sum:12 > ... > operands:18 > operand"),
+    ("--by functions", ", from 1 pair", "main > ... > eval > sum > ... > operands > operand"),
+    ("--by calls", ", from 1 pair", "main:3 > eval:7 > sum:12 > ... > operands:18 > operand"),
+    ("--depth 3", ", from 1 pair", "sum:12 > ... > operands:18 > operand"),
+    ("--depth 2", ", from 1 pair", "operands:18 > operand"),
+  )
+  expected = """
+    Finished after 24 instructions.
+
+    Bytes
+      stored in buffers  16
+        dead              8  50.0%  overwritten before being read
+        silent            0   0.0%  the value was already there
+      sent to devices     0         never waste
+
+    #1  8 dead bytes, 100.0% of the waste{pairs}
+      written by       {path}:26
+      overwritten by   {path}:27
+      in cell          [########] 8 bytes
+                       at 0-7
+
+    Buffer cell, 8 bytes
+      dead             [########] 8 bytes
+                       at 0-7
+
+    A picture spans its buffer: # all these bytes had waste, + some did, . none did.
+
+    """
+  with_tool(() => {
+    expect run_command("- {options}", input: evaluator) == CommandResult { stdout: expected }
+  })
+}
+
+test "a fault's path is marked by line, apart from its last step" with scenarios {
+  endless = """
+    buffer b 1
+    func main
+        call down
+        ret
+    func down
+        store1 [b], 1
+        call down
+        ret
+    """
+  stdout = """
+    Faulted after 131,072 instructions.
+
+    Bytes
+      stored in buffers  65,536
+        dead             65,535  >99.9%  overwritten before being read
+        silent                0    0.0%  the value was already there
+      sent to devices         0          never waste
+
+    #1  65,534 dead bytes, >99.9% of the waste, from 1 pair
+      written by       down:7 > down:6
+      overwritten by   down:7 > down:6
+      in b             [#] 65,534 bytes
+                       at 0
+
+    Not shown: 1 group with 1 byte.
+
+    Buffer b, 1 byte
+      dead             [#] 65,535 bytes
+                       at 0
+
+    A picture spans its buffer: # all these bytes had waste, + some did, . none did.
+
+    """
+  stderr = "wasted: fault at main:3 > ... > down:7 > down:7: more than 65,536 nested calls\n"
+  with_tool(() => {
+    expect run_command("--depth 2 --top 1 -", input: endless)
+      == CommandResult { exit_code: 1, stdout, stderr }
+    expect run_command("--by functions -", input: endless).stderr == stderr
+  })
+}
