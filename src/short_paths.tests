@@ -31,6 +31,11 @@ fn all_calling_all() -> CallPaths {
   CallPaths(functions, 0)
 }
 
+fn shortened(paths: CallPaths, grouping: Grouping) -> ShortPaths {
+  detail = Detail.from_name(grouping.by.name) else panic("the model has the same words")
+  ShortPaths(paths, Shortening { detail, depth: grouping.depth.map(depth => Depth(depth)) })
+}
+
 test "a name that's already there cuts the path back to it" {
   var paths = all_calling_all(), path = root
   for callee in [u32(1), 2, 1, 3] { path = paths.enter(path, 2 * callee, callee) }
@@ -50,8 +55,7 @@ test "writers share a leader just if the plain report shortens their paths alike
     writers.extend([paths.writer(path, 0), paths.writer(path, 1)])
   }
 
-  detail = Detail.from_name(grouping.by.name) else panic("the model has the same words")
-  short = ShortPaths(paths, Shortening { detail, depth: grouping.depth.map(depth => Depth(depth)) })
+  short = shortened(paths, grouping)
   groups = writers.group_by(writer => short.leader(writer))
   expect groups.values()
     == writers.group_by(writer => grouping.shorten(paths.describe_writer(writer))).values()
@@ -60,4 +64,56 @@ test "writers share a leader just if the plain report shortens their paths alike
     expect short.describe(leader, lines, 1)
       == grouping.side(members.map(writer => paths.describe_writer(writer)), 1)
   }
+}
+
+// With only four functions to call, a line is often called from twice.
+type NearCallee = u32 where it < 4
+type Move = call(NearCallee) | call_from_second_line(NearCallee) | leave
+
+// A call that hasn't returned, and the path that made it.
+data OpenCall { name: Text, line: Int, path: PathId }
+
+// A store that was reached, with the steps that really led to it.
+data Reached { writer: Writer, line: Int, by_line: List<Text>, by_name: List<Text> }
+
+// This knows nothing of how paths are folded or marked.
+test "after its last mark, a path shows the innermost calls that were really open" (
+  moves: List<Move>,
+  grouping: Grouping,
+) {
+  var paths = all_calling_all(), path = root, function = u32(0), open = List<OpenCall>()
+  var stores = List<Reached>()
+  for move in moves {
+    match move {
+      :call(callee) | :call_from_second_line(callee) => {
+        site = 2 * callee + u32(move is :call_from_second_line(_))
+        open.push(OpenCall { name: names[function], line: 100 * Int(function) + 10 + site, path })
+        (path, function) = (paths.enter(path, site, callee), callee)
+      }
+      :leave => if open.pop() is some(call) { (path, function) = (call.path, u32(call.line / 100)) }
+    }
+
+    line = 100 * Int(function) + 1
+    last: List<Text> = ["{names[function]}:{line}"]
+    stores.push(Reached {
+      writer: paths.writer(path, 0),
+      line,
+      by_line: open.map(call => "{call.name}:{call.line}") + last,
+      by_name: open.map(call => copy call.name) + last,
+    })
+  }
+
+  short = shortened(paths, grouping)
+  for store in stores {
+    Reached { writer, line, by_line, by_name } = store
+    expect ends_with_open_calls(paths.describe_writer(writer), by_line)
+    shown = short.describe(short.leader(writer), Set.of([line]), 1)
+    expect ends_with_open_calls(shown, if grouping.by is :functions { by_name } else { by_line })
+  }
+}
+
+fn ends_with_open_calls(shown: Str, open: [Text]) -> Bool {
+  steps = shown.split_text(" > ").map(step => Text(step))
+  innermost = steps[(steps.find_last_where(step => step == "...") else -1) + 1..]
+  not innermost.is_empty() and innermost == open.last_items(innermost.size)
 }
