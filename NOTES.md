@@ -30,6 +30,8 @@
     the run stops, and the exit code are the same.
 13. `--unread` only adds pairs. Every pair that a run has without it has the same bytes with it. It makes
     no records, and changes neither where a run stops nor its exit code.
+14. After its last `...`, or throughout if it has none, a path shows the innermost calls that were
+    really open.
 
 ## Other rules
 
@@ -51,7 +53,9 @@
   store in a function with five makes 326 pairs. `--by functions` puts those in one group. The path in
   a fault's message is folded by line too, and is never shortened.
 - `--by functions` folds a pair's paths, which were already folded by line, and not the calls that were
-  really open.
+  really open. It also looks in those paths for the functions to mark, so one that's open twice may
+  have no mark.
+- A call that faults doesn't fold back, and marks nothing.
 - A path that `--depth` cut and a whole one that reads the same are shortened alike.
 - Any `--depth` ranks groups, even one that cuts no path.
 - A pair is one kind of waste, so two paths that cause both kinds are ranked twice.

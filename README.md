@@ -31,6 +31,17 @@ A path gives the function and line of each call, and then of the store. The pict
 `#` if all the bytes there had waste, `+` if some did and `.` if none did. Offsets include both ends,
 and one field of many records shows as `8-11 (100 times, 16 apart)`.
 
+**`...` marks where calls may be left out.** Recursion is folded: a call from a line that's already on
+the path goes back to that point. If a line's call did that anywhere in the run, its step is marked in
+every path, unless it's the last:
+
+    main:3 > eval:7 > sum:12 > ... > operands:18 > operand:26
+
+After its last `...`, or throughout if it has none, a path shows the innermost calls that were really
+open. **The callers before a mark may be an outer call's.** Here `operands` may have been called by some
+other function, deep inside `sum`. The mark replaces the ` > ` before a step, so the first step shown has
+none. It changes no pair, group or rank. A fault's message is marked too, always by line.
+
 | Option | Meaning |
 |-|-|
 | `PROGRAM` | The assembly file, or `-` for standard input |
@@ -68,8 +79,10 @@ alike, and their later paths do too.
 | `--by functions --depth 1` | `fill` |
 
 `--by functions` also folds recursion by name. Reading from `main`, a name that's already there cuts the
-path back to it, so `main > a > b > a > c` becomes `main > a > c`. `--depth` applies after that. A
-shorter path stays whole, and nothing marks a cut one.
+path back to it, so `main > a > b > a > c` becomes `main > ... > a > c`. Steps are then marked by name
+and not by line: a function's step is marked, even as the last, if it's twice on any path that the run
+took. `--depth` applies after that, and doesn't count `...` as a step. A shorter path stays whole, and
+nothing marks a cut one.
 
 With `--by calls`, `--by functions` or any `--depth`, the report ranks groups in place of pairs.
 examples/packet.asm has four pairs of 16.7%, which `tmp/wasted --by calls examples/packet.asm` shows as:
@@ -213,6 +226,9 @@ those apart rightly is only tested. So is the printing of every count below.
   makes one load, and no other instruction touches memory.
 - A call adds its line to the path, or folds back to where the path has that line. Its return comes
   back to the path that it left, and nothing else changes the path.
+- A call marks its own line if it folds back, and nothing else marks or unmarks a line. If a path showed
+  the innermost open calls from its last marked line on, it still does, and so does the path that a call
+  from it enters.
 - A jump goes to its target, and a branch to its target or the next instruction. Apart from a call, a
   return and a halt, any other goes on to the next.
 - It faults only for a bad access, division by zero, too many nested calls, or a call whose path would
@@ -283,8 +299,8 @@ for the bytes that `--unread` adds, is only tested, on generated accesses.
 - That a run starts with its preset data, that division by zero and too many nested calls do fault, and
   that a fault's message gives the right cause.
 - The order of pairs that tie, turning marked bytes into each buffer's counts, offsets and picture,
-  spelling out a path, and the rest of the report.
-- What `--by` drops and folds, how `--depth` counts steps, and a group's lines, count of pairs and place
+  spelling out a path with its marks, and the rest of the report.
+- What `--by` drops, folds and marks, how `--depth` counts steps, and a group's lines, count of pairs and place
   in a tie. That grouping changes nothing else in the output, or the exit code, and doesn't crash.
 - That `--unread` does look for unread bytes once a program has finished or faulted, and that the report
   prints those counts. Their offsets, pictures and place in a tie, and that `(end of run)` is grouped

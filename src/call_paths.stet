@@ -20,12 +20,14 @@ pub type CallPaths {
   pub readonly nodes: List<Node>,
   callees: Map<(PathId, u32), PathId> = Map(),  // By the caller, and the site of its call.
   next_writer: Int,
+  // The lines of the calls that have folded back. A path may leave out calls before any of these.
+  pub readonly folded_lines: Set<Int> = Set(),
   // What each node stands for: the lines of the calls that lead to it from main.
   pub readonly calls: ProofOnly<List<List<Int>>>,
 }
   claim every function in @functions { program.rises(function.call_lines) }
   claim 0 < @nodes.size <= 1 << 32 and @calls.size == @nodes.size and @calls[root].is_empty()
-  claim @nodes.size <= @callees.size + 1
+  claim @nodes.size + @folded_lines.size <= @callees.size + 1
   claim no_writer < @next_writer <= max_writer + 1
   // No writer is skipped, so they only run out when the paths' functions have that many stores.
   claim @next_writer == no_writer + 1 + @nodes.sum(node => node.store_count(@functions))
@@ -59,6 +61,7 @@ pub type CallPaths {
       and root < callee < @nodes.size
       and @nodes[call.0].line_of_call(@functions, call.1) is some(line)
       and leads_to(@calls[call.0], line, @calls[callee])
+      and (@folded_lines.has(line) or not @calls[call.0].has(line))
   }
 
 spec fn Node.store_count(self, functions: [Function]) -> Int {
@@ -89,7 +92,7 @@ pub fn CallPaths.new(functions: [Function], main: Size) -> CallPaths {
     result.functions == functions and result.nodes.size == 1 and result.nodes[root].function == main
   }
 
-  claim if succeeds { result.callees.is_empty() }
+  claim if succeeds { result.callees.is_empty() and result.folded_lines.is_empty() }
 
   node = Node { function: u32(main), parent: root, call_line: 0, first_writer: no_writer + 1 }
   if functions[main].store_lines.size > max_writer { fail TooManyPaths {} }
@@ -104,7 +107,7 @@ pub fn CallPaths.new(functions: [Function], main: Size) -> CallPaths {
 // There's a record for each call that each path has made, even one that folded back.
 pub inline fn CallPaths.records(self) -> Size { @callees.size }
 
-pub spec fn CallPaths.items_held(self) -> Int { @nodes.size + @callees.size }
+pub spec fn CallPaths.items_held(self) -> Int { @nodes.size + @callees.size + @folded_lines.size }
 
 // The function that a path ends in.
 pub spec fn CallPaths.function_of(self, path: Int) -> Function? {
@@ -168,7 +171,8 @@ pub spec fn CallPaths.has_no_room_for(self, function: Int) -> Bool {
 }
 
 // The path that's entered is the one that the call leads to, and no other is added. A call adds one
-// callee the first time that its path makes it, and none after that.
+// callee the first time that its path makes it, and none after that. It marks its own line if it
+// folds back, and no other.
 pub spec fn is_entry(
   before: CallPaths,
   after: CallPaths,
@@ -183,12 +187,47 @@ pub spec fn is_entry(
     and every call: (PathId, u32) {
       after.callees.has(call) == (before.callees.has(call) or call == (caller, site))
     }
+    and every other: Int {
+      after.folded_lines.has(other)
+        == (before.folded_lines.has(other) or (other == line and before.calls[caller].has(line)))
+    }
     and root < entered < after.nodes.size
     and after.nodes[entered].call_line == line
     and leads_to(before.calls[caller], line, after.calls[entered])
     and every id in before.nodes.size..after.nodes.size {
       id == entered and after.nodes[id].function == function
     }
+}
+
+// Each call of the path that has no marked one after it is really open, at that place from the end.
+spec fn CallPaths.shows_innermost(self, path: Int, open: [Int]) -> Bool {
+  calls = @calls.get(path) else return false
+  every i, line in calls {
+    open.get(open.size - calls.size + i) == line
+      or any later in i + 1..calls.size { @folded_lines.has(calls[later]) }
+  }
+}
+
+// That holds of main's path, and a call carries it over to the path that it enters. No call undoes
+// it for another path, so it still holds after a return, and when the report is printed.
+pub proof fn a_path_shows_the_innermost_open_calls(
+  before: CallPaths,
+  after: CallPaths,
+  caller: PathId,
+  site: u32,
+  function: u32,
+  entered: PathId,
+  open: [Int],
+) {
+  require is_entry(before, after, caller, site, function, entered)
+  claim before.shows_innermost(root, [])
+  claim if before.shows_innermost(caller, open) {
+    before.call_line(caller, site) is some(line) and after.shows_innermost(entered, open + [line])
+  }
+
+  claim every path: PathId {
+    if before.shows_innermost(path, open) { after.shows_innermost(path, open) }
+  }
 }
 
 // A call that's already on the path goes back to the node that it led to before. Otherwise a
@@ -202,6 +241,7 @@ fn CallPaths.first_entry(edit self, caller: PathId, site: u32, function: u32) ->
   call_line = @functions[@nodes[caller].function].call_lines[site]
   if @find_on_path(caller, call_line) is some(ancestor) {
     @callees[(caller, site)] = ancestor
+    @folded_lines.add(call_line)
     return ancestor
   }
 
@@ -233,15 +273,42 @@ fn CallPaths.find_on_path(self, path: PathId, call_line: Int) -> PathId? {
   none
 }
 
-// Describes a line that's reached by a path, as in "main:12 > draw:30 > clear:41".
-pub fn CallPaths.describe(self, path: PathId, line: Int) -> Text {
-  var steps = List<Text>(), at = path, line_there = line
-  loop {
-    node = @nodes[at]
-    steps.push("{@functions[node.function].name}:{line_there}")
-    if at == root { return steps.reversed().join(" > ") }
-    (at, line_there) = (node.parent, node.call_line)
+// A step of a printed path. It's marked if calls may be left out just before it.
+pub data ShownStep { text: Text, is_marked: Bool }
+
+// Joins a path's steps, which are given last first.
+pub fn join_steps(steps: [ShownStep]) -> Text {
+  var out = ""
+  for i, step in reverse steps {
+    if i < steps.size - 1 {
+      out.add(if step.is_marked { " > ... > " } else { " > " })
+    }
+
+    out.add(step.text)
   }
+
+  out
+}
+
+// The name of the function that a path ends in.
+pub fn CallPaths.name(self, path: PathId) -> Str { @functions[@nodes[path].function].name }
+
+// The step of the call that leads to a path.
+pub fn CallPaths.call_step(self, path: PathId) -> ShownStep {
+  Node { parent, call_line, .. } = @nodes[path]
+  ShownStep { text: "{@name(parent)}:{call_line}", is_marked: @folded_lines.has(call_line) }
+}
+
+// Describes a line that's reached by a path, as in "main:12 > ... > draw:30 > clear:41".
+pub fn CallPaths.describe(self, path: PathId, line: Int) -> Text {
+  var steps: List<ShownStep> = [ShownStep { text: "{@name(path)}:{line}", is_marked: false }]
+  var at = path
+  while at != root {
+    steps.push(@call_step(at))
+    at = @nodes[at].parent
+  }
+
+  join_steps(steps)
 }
 
 pub fn CallPaths.describe_writer(self, writer: Writer) -> Text {

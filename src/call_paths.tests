@@ -33,7 +33,7 @@ test "recursion is folded at a call that's already on the path" {
   var paths = sample_paths()
   var path = paths.enter(root, 0, relay)
   for site in [u32(1), 1, 2, 1, 2, 2] { path = paths.enter(path, site, relay) }
-  expect paths.describe(path, 11) == "main:2 > relay:12 > relay:13 > relay:11"
+  expect paths.describe(path, 11) == "main:2 > ... > relay:12 > ... > relay:13 > relay:11"
   expect paths.nodes.size == 4
 }
 

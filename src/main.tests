@@ -579,8 +579,8 @@ test "--by functions folds recursion by name, before --depth cuts the path" with
       sent to devices     0         never waste
 
     #1  28 dead bytes, 100.0% of the waste, from 5 pairs
-      written by       main > walk > note:18
-      overwritten by   main > walk > note:19
+      written by       main > ... > walk > note:18
+      overwritten by   main > ... > walk > note:19
       in tmp           [####] 28 bytes
                        at 0-3
 
@@ -604,7 +604,7 @@ test "a store under five recursive calls makes 326 pairs, and one group" with sc
   with_tool(() => {
     expect run_command("--top 0 -", input: source).stdout.contains("Not shown: 326 pairs ")
     expect run_command("--by functions -", input: source).stdout
-      .contains("100.0% of the waste, from 326 pairs\n  written by       main > walk:6\n")
+      .contains("100.0% of the waste, from 326 pairs\n  written by       main > ... > walk:6\n")
   })
 }
 

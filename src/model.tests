@@ -18,6 +18,36 @@ pub type Record =
   | call(Text)  // The path, as far as the line of the call.
   | waste(kind: Text, earlier: Text, later: Text, area: Area, page: Int)
 
+// The calls that folded back, by their steps, and the functions that a path had twice.
+pub data Marks { calls: Set<Text> = Set(), functions: Set<Text> = Set() }
+
+// Notes a call, given the path as far as its line.
+pub fn Marks.add_call(edit self, path: Str, callee: Str) {
+  steps = path.split_text(" > ").map(step => Text(step))
+  call = steps[steps.size - 1]
+  if steps.count(step => step == call) > 1 {
+    @calls.add(call)
+  } else if steps.any(step => step.cut(':').0 == callee) {
+    @functions.add(callee)
+  }
+}
+
+pub fn Marks.marked(self, path: Str, by_function: Bool = false) -> Text {
+  steps = path.split_text(" > ")
+  var out = Text(steps[0])
+  for i in 1..steps.size {
+    is_marked = if by_function {
+      @functions.has(steps[i].cut(':').0)
+    } else {
+      i < steps.size - 1 and @calls.has(steps[i])
+    }
+
+    out.add("{if is_marked { " > ... > " } else { " > " }}{steps[i]}")
+  }
+
+  out
+}
+
 pub data Outcome {
   ending: Ending = :stopped,
   steps: Int = 0,
@@ -26,6 +56,7 @@ pub data Outcome {
   sent: Int = 0,
   findings: List<Finding> = [],  // In the order that they were found.
   records: Set<Record> = Set(),
+  marks: Marks = Marks {},
 }
 
 type Model {
@@ -59,7 +90,8 @@ pub fn profile(
   while model.outcome.ending is :stopped and model.outcome.steps < max_steps {
     while model.lines[model.at] is :function(_) | :label(_) { model.at += 1 }
     model.step() catch fault {
-      model.outcome.ending = :faulted("fault at {model.path()}: {fault.reason}")
+      place = model.outcome.marks.marked(model.path())
+      model.outcome.ending = :faulted("fault at {place}: {fault.reason}")
       break
     }
 
@@ -141,6 +173,7 @@ fn Model.step(edit self) {
     }
     :call(routine) => {
       @outcome.records.add(:call(@path()))
+      @outcome.marks.add_call(@path(), routine.title)
       @calls.push(@at)
       next = @find(:function(routine), 0)
     }

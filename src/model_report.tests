@@ -1,6 +1,6 @@
 // The report that README.md describes, worked out from the plain profiler's list of wasted bytes.
 // Columns aren't lined up here, so compare it after `squeezed`. The examples test the alignment.
-import ./model { Finding, Outcome, counted }
+import ./model { Finding, Marks, Outcome, counted }
 import ./samples { Area }
 
 pub fn squeezed(text: Str) -> List<Text> { text.lines().map(line => line.words().list().join(" ")) }
@@ -103,8 +103,8 @@ pub fn Grouping.shorten(self, path: Str) -> Text {
 }
 
 // One side of a group, given the whole path on that side for each of its wasted bytes.
-pub fn Grouping.side(self, paths: [Text], max_ranges: Int) -> Text {
-  short = @shorten(paths[0])
+pub fn Grouping.side(self, paths: [Text], marks: Marks, max_ranges: Int) -> Text {
+  short = marks.marked(@shorten(paths[0]), by_function: @by is :functions)
   if short is "(initial value)" | "(end of run)" or @by is :stores { return short }
   var lines = paths.filter_map(path => path.split(':').last()?.to_int()).sorted()
   lines.dedup()
@@ -120,7 +120,8 @@ pub fn Grouping.side(self, paths: [Text], max_ranges: Int) -> Text {
   "{short}:{texts.join(", ")}" + if rest == 0 { "" } else { " and {rest} more" }
 }
 
-fn ranked_sections(findings: [Finding], top: Int, max_ranges: Int, grouping: Grouping) -> Text {
+fn ranked_sections(outcome: Outcome, top: Int, max_ranges: Int, grouping: Grouping) -> Text {
+  Outcome { findings, marks, .. } = outcome
   is_grouped = grouping != Grouping {}
   entries = findings
     .group_by(
@@ -131,8 +132,8 @@ fn ranked_sections(findings: [Finding], top: Int, max_ranges: Int, grouping: Gro
   var out = ""
   for i, entry in entries.first_items(top) {
     kind = entry[0].kind
-    earlier = grouping.side(entry.map(found => copy found.earlier), max_ranges)
-    later = grouping.side(entry.map(found => copy found.later), max_ranges)
+    earlier = grouping.side(entry.map(found => copy found.earlier), marks, max_ranges)
+    later = grouping.side(entry.map(found => copy found.later), marks, max_ranges)
     pairs = Set.of(entry.map(found => "{found.earlier}, {found.later}"))
     out.add("#{i + 1} {counted(entry.size, "{kind} byte")}, ")
     out.add("{percent(entry.size, findings.size)} of the waste")
@@ -161,7 +162,7 @@ fn ranked_sections(findings: [Finding], top: Int, max_ranges: Int, grouping: Gro
 pub fn text(outcome: Outcome, top: Int, max_ranges: Int, grouping: Grouping = Grouping {}) -> Text {
   findings = outcome.findings
   if findings.is_empty() { return summary(outcome) + "Nothing was wasted.\n" }
-  var out = summary(outcome) + ranked_sections(findings, top, max_ranges, grouping)
+  var out = summary(outcome) + ranked_sections(outcome, top, max_ranges, grouping)
   for area in Area.all {
     rows = ["dead", "silent"]
       .map(kind => {

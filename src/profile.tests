@@ -108,7 +108,11 @@ test "a program with loops, recursion and faults runs as the plain profiler says
   expect report.fault_text(run) == if expected.ending is :faulted(text) { text } else { none }
 
   var counts = Map<(Text, Text, Text), Int>()
-  for found in expected.findings { counts.increment((found.kind, found.earlier, found.later)) }
+  for found in expected.findings {
+    earlier = expected.marks.marked(found.earlier)
+    counts.increment((found.kind, earlier, expected.marks.marked(found.later)))
+  }
+
   ranked = ranking.rank(run.memory.shadow.ledger.patches, Map()).map(entry => {
     earlier = run.paths.describe_writer(entry.pair.earlier)
     later = run.paths.describe_writer(entry.pair.later)

@@ -1,5 +1,5 @@
 // Shortens call paths as --by and --depth ask, and finds the writers whose paths shorten alike.
-import ./call_paths { CallPaths, PathId, root }
+import ./call_paths { CallPaths, PathId, ShownStep, root }
 import ./cell { Writer, no_writer }
 import ./tails { Step }
 
@@ -20,10 +20,12 @@ pub type ShortPaths {
   // For each path, the first that shortens alike, leaving aside the line of any store. The two end
   // in the same function.
   first_alike: List<PathId>,
+  repeated: Set<u32>,  // The functions whose steps are marked, if paths are folded by name.
 }
 
 pub fn ShortPaths.new(paths: CallPaths, shortening: Shortening) -> ShortPaths {
   Shortening { detail, depth } = shortening
+  repeated = if detail is :functions { repeated_functions(paths) } else { Set<u32>() }
   steps = if detail is :functions {
     folded_by_name(paths)
   } else if depth == 1 {
@@ -39,7 +41,7 @@ pub fn ShortPaths.new(paths: CallPaths, shortening: Shortening) -> ShortPaths {
     (_, none) => List.filled_by(steps.size, id => u32(id))
   }
 
-  ShortPaths { paths, shortening, steps, first_alike }
+  ShortPaths { paths, shortening, steps, first_alike, repeated }
 }
 
 fn steps_of(paths: CallPaths, label: fn(call_paths.Node) -> Int) -> List<Step> {
@@ -73,6 +75,35 @@ fn find_on_path(steps: [Step], path: PathId?, label: Int) -> Step? {
   none
 }
 
+// Finds the functions that some path has twice. Folding by name can't tell, since it may have cut
+// the first one out already. Searching each path would be slow, so this walks the tree once.
+fn repeated_functions(paths: CallPaths) -> Set<u32> {
+  // Each node's children are a linked list. It ends with `root`, which is no node's child.
+  nodes = paths.nodes
+  var next_child = List.filled(nodes.size, root), next_sibling = List.filled(nodes.size, root)
+  for id in 1..nodes.size {
+    next_sibling[id] = replace(edit next_child[nodes[id].parent], u32(id))
+  }
+
+  var repeated = Set<u32>(), times_on_path = List.filled(paths.functions.size, 0), at = root
+  times_on_path[nodes[root].function] = 1
+  while at != root or next_child[at] != root {
+    child = next_child[at]
+    if child == root {
+      times_on_path[nodes[at].function] -= 1
+      at = nodes[at].parent
+    } else {
+      function = nodes[child].function
+      if times_on_path[function] > 0 { repeated.add(function) }
+      times_on_path[function] += 1
+      next_child[at] = next_sibling[child]
+      at = child
+    }
+  }
+
+  repeated
+}
+
 // Returns the first writer whose path shortens as this one's does. The initial value and the end
 // of the run are both `no_writer`, on different sides of a pair, and match only themselves.
 pub fn ShortPaths.leader(self, writer: Writer) -> Writer {
@@ -91,17 +122,22 @@ pub fn ShortPaths.line(self, writer: Writer) -> Int? {
 pub fn ShortPaths.describe(self, leader: Writer, lines: Set<Int>, max_ranges: Int) -> Text {
   if leader == no_writer { return @paths.describe_writer(leader) }
   var at = @paths.store_of(leader).0
-  var texts: List<Text> = ["{@name(at)}:{lines_text(lines, max_ranges)}"]
-  while @steps[at].before is some(caller) and texts.size != @shortening.depth {
-    line = if @shortening.detail is :functions { "" } else { ":{@paths.nodes[at].call_line}" }
-    texts.push("{@name(caller)}{line}")
+  var shown: List<ShownStep> = [@function_step(at)]
+  shown[0].text.add(":{lines_text(lines, max_ranges)}")
+  while @steps[at].before is some(caller) and shown.size != @shortening.depth {
+    shown.push(
+      if @shortening.detail is :functions { @function_step(caller) } else { @paths.call_step(at) }
+    )
+
     at = caller
   }
 
-  texts.reversed().join(" > ")
+  call_paths.join_steps(shown)
 }
 
-fn ShortPaths.name(self, path: PathId) -> Str { @paths.functions[@paths.nodes[path].function].name }
+fn ShortPaths.function_step(self, path: PathId) -> ShownStep {
+  ShownStep { text: @paths.name(path), is_marked: @repeated.has(@paths.nodes[path].function) }
+}
 
 // Lists the first `max_ranges` runs of consecutive lines, and counts the lines in the rest.
 fn lines_text(lines: Set<Int>, max_ranges: Int) -> Text {

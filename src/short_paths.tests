@@ -1,3 +1,4 @@
+import ./model { Marks }
 import ./model_report { Grouping }
 import ./program { Function }
 
@@ -40,29 +41,45 @@ test "a name that's already there cuts the path back to it" {
   var paths = all_calling_all(), path = root
   for callee in [u32(1), 2, 1, 3] { path = paths.enter(path, 2 * callee, callee) }
   short = ShortPaths(paths, Shortening { detail: :functions })
-  expect short.describe(short.leader(paths.writer(path, 0)), Set.of([301]), 1) == "main > a > c:301"
+  expect short.describe(short.leader(paths.writer(path, 0)), Set.of([301]), 1)
+    == "main > ... > a > c:301"
 }
+
+test "a function is marked even if its first step was cut out before its second" {
+  var paths = all_calling_all(), path = root
+  for site in [u32(2), 4, 2, 5] { path = paths.enter(path, site, site / 2) }
+  short = ShortPaths(paths, Shortening { detail: :functions })
+  expect short.describe(short.leader(paths.writer(path, 0)), Set.of([201]), 1)
+    == "main > ... > a > ... > b:201"
+}
+
+fn unmarked(path: Str) -> Text { path.replace(" > ... > ", " > ") }
 
 // The programs in samples.tests have only three functions, so their folded paths are short.
 test "writers share a leader just if the plain report shortens their paths alike" (
   calls: List<(Callee, Bool, u8)>,
   grouping: Grouping,
 ) {
-  var paths = all_calling_all(), path = root, writers = List<Writer>()
+  var paths = all_calling_all(), path = root, writers = List<Writer>(), marks = Marks {}
   for (callee, is_second_line, choice) in calls {
     if choice % 4 == 3 { path = u32(Int(choice) / 4 % paths.nodes.size) }
-    path = paths.enter(path, 2 * callee + u32(is_second_line), callee)
+    site = 2 * callee + u32(is_second_line)
+    line = paths.functions[paths.nodes[path].function].call_lines[site]
+    marks.add_call(unmarked(paths.describe(path, line)), names[callee])
+    path = paths.enter(path, site, callee)
     writers.extend([paths.writer(path, 0), paths.writer(path, 1)])
   }
 
   short = shortened(paths, grouping)
   groups = writers.group_by(writer => short.leader(writer))
   expect groups.values()
-    == writers.group_by(writer => grouping.shorten(paths.describe_writer(writer))).values()
+    == writers
+      .group_by(writer => grouping.shorten(unmarked(paths.describe_writer(writer))))
+      .values()
   for leader, members in groups {
     lines = Set.of(members.filter_map(writer => short.line(writer)))
     expect short.describe(leader, lines, 1)
-      == grouping.side(members.map(writer => paths.describe_writer(writer)), 1)
+      == grouping.side(members.map(writer => unmarked(paths.describe_writer(writer))), marks, 1)
   }
 }
 
