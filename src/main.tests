@@ -1464,3 +1464,26 @@ test "a fault's path is marked by line, apart from its last step" with scenarios
     expect run_command("--by functions -", input: endless).stderr == stderr
   })
 }
+
+const divide = "buffer b 8\nfunc main\nstore8 [b], 5\ndiv r1, r1, 0\nload8 r1, [b]\nret"
+
+test "a run that faults doesn't call dead what its program was about to read" with scenarios {
+  expected = """
+    Faulted after 1 instruction.
+
+    Bytes
+      stored in buffers  8
+        dead             0  0.0%  overwritten before being read
+        silent           0  0.0%  the value was already there
+      sent to devices    0        never waste
+
+    Nothing was wasted.
+
+    """
+  with_tool(() => {
+    faulted = run_command("--unread -", input: divide)
+    expect faulted.stdout.starts_with(expected)
+    expect faulted.exit_code == 1
+      and faulted.stderr == "wasted: fault at main:4: division by zero\n"
+  })
+}
