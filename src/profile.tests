@@ -143,3 +143,50 @@ test "a damaged program is refused, or runs and is reported on" (damage: List<(u
   expect report.text(run, report.Limits { entries: 10, ranges: 4 }).contains(" after ")
   expect (report.fault_text(run) is not none) == (run.state is :faulted(_))
 }
+
+type Place = Int where 0 <= it <= 4
+type Access = store(Place) | load(Place)
+
+// `mended` is the same line with the trouble taken out.
+table Trouble | line: Str           | mended: Str {
+  division    | "div r1, r1, 0"     | "div r1, r1, 1"
+  bad_access  | "load1 r1, [d + 1]" | "load1 r1, [d]"
+  no_stack    | "pop r1"            | "mov r1, 0"
+  too_deep    | "call endless"      | "mov r1, 0"
+  never_ends  | "idle: jmp idle"    | "mov r1, 0"
+}
+
+fn access_lines(accesses: [Access]) -> Text {
+  accesses
+    .map(access => match access {
+      :store(place) => "store2 [b + {place}], 1\n"
+      :load(place) => "load2 r1, [b + {place}]\n"
+    })
+    .join("")
+}
+
+// Reads from the report how many bytes of each store are called dead.
+fn dead_by_store(before: [Access], line: Str, after: [Access]) -> Map<Text, Int> {
+  body = "{access_lines(before)}{line}\n{access_lines(after)}ret"
+  source = "buffer b 6\ndevice d 1\nfunc endless\ncall endless\nret\nfunc main\n{body}"
+  var run = Machine(assembler.assemble(source)), dead = Map<Text, Int>()
+  run.run(70_000)
+  limits = report.Limits { entries: 9999, ranges: 1 }
+  for section in report.text(run, limits, with_unread: true).split_text("\n\n") {
+    [_, bytes, "dead", ..] = section.words().list() else continue
+    dead.get_or_insert(section.lines()[1], 0) += bytes.to_int() else panic("an entry has a count")
+  }
+
+  dead
+}
+
+test "what's called dead in a run that's cut short is still dead once it's mended" (
+  before: List<Access>,
+  trouble: Trouble,
+  after: List<Access>,
+) {
+  mended = dead_by_store(before, trouble.mended, after)
+  for store, bytes in dead_by_store(before, trouble.line, after) {
+    expect bytes <= (mended.get(store) else 0)
+  }
+}
