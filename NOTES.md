@@ -1,13 +1,5 @@
 # Notes
 
-## Open questions
-
-- Should `--unread` count anything in a run that's stopped by `--max-steps`, `--max-records` or a signal?
-  The ticket says "once the run is over". But a stopped program may have been about to read those
-  bytes, so calling them dead would break rule 5. For now such a run gets the report that it has without
-  the option, so a program that loops forever never shows its unread bytes. To count them, rule 5 would
-  have to cover only the instructions that were run.
-
 ## Rules that must always hold
 
 1. A byte that was read before it was overwritten is never called dead.
@@ -42,8 +34,8 @@
   Dead bytes are counted one by one.
 - Storing zeros in a buffer that nothing has written or read isn't silent, although such a buffer
   reads as zeros. So clearing a new buffer and then filling it shows as dead.
-- A store that's still unread when the run ends is dead only with `--unread`. That counts a run that
-  faults as over, since its program can read nothing more.
+- A store that's still unread when the run ends is dead only with `--unread`, and only if the program
+  finished. So a program that loops forever never shows its unread bytes.
 - `--unread` doesn't count a byte whose last store was silent (rule 2), or a device's register (rule 3).
 - A store that never runs still reserves a writer, on each path to its function. So 65,536 paths to a
   function with 32,768 stores fault with "too many call paths", even if nothing is stored.

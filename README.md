@@ -49,7 +49,7 @@ none. It changes no pair, group or rank. A fault's message is marked too, always
 | `--ranges N` | List up to N ranges of offsets for a buffer (4), and count the bytes in the rest. So too for a group's lines |
 | `--by stores`, `--by calls`, `--by functions` | Group pairs by this much of their paths (`stores`, which is all of it). See Groups |
 | `--depth N` | Group pairs by the last N steps of their paths, where N is at least 1 |
-| `--unread` | Also count as dead the bytes that are still unread when the program ends. See Unread bytes |
+| `--unread` | Also count as dead the bytes that are still unread when the program finishes. See Unread bytes |
 | `--max-steps N` | Stop after N instructions, and report on those. Without it a run may go on until Ctrl-C |
 | `--max-records N` | Stop once the run has made more than N records (10,000,000), and report on it so far. This bounds its memory (see Cost) |
 | `-q`, `--quiet` | Leave out what the program prints, which otherwise comes before the report |
@@ -102,8 +102,8 @@ exit code stay the same, and records are still counted by pair.
 
 Some programs leave their results in memory, so a store that nothing reads or overwrites isn't usually
 called waste. With `--unread`, each byte that the program stored, and hasn't read since, is dead once
-the program has finished or faulted. It's charged to the path of its last store, with `(end of run)` as
-the later path. `tmp/wasted --unread examples/table.asm` shows:
+the program has finished. It's charged to the path of its last store, with `(end of run)` as the later
+path. `tmp/wasted --unread examples/table.asm` shows:
 
     #1  4,032 dead bytes, 100.0% of the waste
       written by       main:5 > clear:15
@@ -116,8 +116,9 @@ The option only adds pairs. They make no records, so it changes neither where a 
 code. It doesn't count a byte that no store wrote, one whose last store was already called silent, or
 a device's register.
 
-**A run that's stopped counts no unread bytes,** whether by `--max-steps`, `--max-records` or a signal.
-Its program may have been about to read them, so it wouldn't be safe to leave those stores out.
+**A run that doesn't finish counts no unread bytes,** whether it faults or is stopped by `--max-steps`,
+`--max-records` or a signal. Its program may have been about to read them, so it wouldn't be safe to
+leave those stores out.
 
 ## The machine
 
@@ -279,7 +280,7 @@ those apart rightly is only tested. So is the printing of every count below.
 - Every pair that's ranked without the option is ranked once with it, and has the same bytes. Each pair
   that's added has `(end of run)` as its later path.
 - The pairs, and the groups, still add up to the totals.
-- No unread bytes are counted in a run that's reported as stopped.
+- No unread bytes are counted in a run that's reported as stopped or faulted.
 
 **Proved of one byte,** over any history of loads and stores: leaving out the stores to it that are
 called dead or silent changes nothing that's read from it. That this holds for all of memory at once, and
@@ -302,7 +303,7 @@ for the bytes that `--unread` adds, is only tested, on generated accesses.
   spelling out a path with its marks, and the rest of the report.
 - What `--by` drops, folds and marks, how `--depth` counts steps, and a group's lines, count of pairs and place
   in a tie. That grouping changes nothing else in the output, or the exit code, and doesn't crash.
-- That `--unread` does look for unread bytes once a program has finished or faulted, and that the report
+- That `--unread` does look for unread bytes once a program has finished, and that the report
   prints those counts. Their offsets, pictures and place in a tie, and that `(end of run)` is grouped
   only with itself. That the option changes neither where a run stops nor its exit code.
 - That damaged programs don't crash the assembler, the setting up of the machine, or the report. The

@@ -17,7 +17,7 @@ data Options {
   ranges: report.RangeCount = 4,            // list up to N ranges of offsets, or of lines
   detail: Detail = :stores,                 // group pairs by this much of their paths
   depth: Depth?,                            // group pairs by the last N steps of their paths
-  unread: Bool,                             // count unread bytes as dead, if the program ends
+  unread: Bool,                             // count unread bytes as dead, if the program finishes
   max_steps: Size?,                         // stop after N instructions, and report on those
   max_records: Size = default_max_records,  // stop once the run needs over N records
   quiet: Bool,                              // leave out what the program prints

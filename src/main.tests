@@ -1271,21 +1271,11 @@ test "a silent store and a write to a device aren't dead for being unread" with 
   })
 }
 
-test "a run that faults counts its unread bytes, but not the store that faulted" with scenarios {
+test "a run that faults in a store counts no unread bytes" with scenarios {
   source = "buffer b 4\nfunc main\nstore2 [b], 1\nstore4 [b + 1], 2\nret"
-  expected = """
-    #1  2 dead bytes, 100.0% of the waste
-      written by       main:3
-      overwritten by   (end of run)
-      in b             [##..] 2 bytes
-                       at 0-1
-
-    Buffer b
-    """
   with_tool(() => {
     faulted = run_command("--unread -", input: source)
-    expect faulted.stdout.contains(expected)
-    expect faulted.exit_code == 1 and faulted.stderr == run_command("-", input: source).stderr
+    expect faulted.exit_code == 1 and faulted == run_command("-", input: source)
   })
 }
 

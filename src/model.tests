@@ -99,7 +99,7 @@ pub fn profile(
     if model.outcome.records.size > max_records { model.outcome.ending = :too_many_records }
   }
 
-  if with_unread and model.outcome.ending is :finished | :faulted(_) { model.find_unread() }
+  if with_unread and model.outcome.ending is :finished { model.find_unread() }
   model.outcome
 }
 

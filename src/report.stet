@@ -20,11 +20,14 @@ const end_of_run_text = "(end of run)"
 // The cells whose unread bytes are reported as dead, and the counts of those bytes.
 data Unread { cells: [Cell], counts: Counts }
 
-// A program that was stopped may have been about to read its bytes, so they aren't called dead.
+// A program that didn't finish may have been about to read its bytes, so they aren't called dead.
 fn find_unread(run: Machine, is_asked_for: Bool) -> Unread {
-  claim if run.state is :running { result.cells.is_empty() and result.counts.is_empty() }
+  claim if run.state is not :finished { result.cells.is_empty() and result.counts.is_empty() }
 
-  if not is_asked_for or run.state is :running { return Unread { cells: [], counts: Counts() } }
+  if not is_asked_for or run.state is not :finished {
+    return Unread { cells: [], counts: Counts() }
+  }
+
   cells = run.memory.shadow.cells
   Unread { cells, counts: unread.count(cells) }
 }
