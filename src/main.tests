@@ -1275,8 +1275,15 @@ test "a run that faults in a store counts no unread bytes" with scenarios {
   source = "buffer b 4\nfunc main\nstore2 [b], 1\nstore4 [b + 1], 2\nret"
   with_tool(() => {
     faulted = run_command("--unread -", input: source)
-    expect faulted.exit_code == 1 and faulted == run_command("-", input: source)
+    expect faulted.exit_code == 1
+    expect faulted == with_last_line(run_command("-", input: source), unfinished)
   })
+}
+
+const unfinished = "Unread bytes weren't counted, since the program didn't finish.\n"
+
+fn with_last_line(ran: CommandResult, line: Str) -> CommandResult {
+  CommandResult { ..ran, stdout: ran.stdout + line }
 }
 
 // After 1,539 instructions the table is clear, and the program is about to read its first 64 bytes.
@@ -1285,7 +1292,27 @@ test "a run that's stopped doesn't call dead what its program may yet read" with
   with_tool(() => {
     stopped = run_command("--unread {limit} -", input: cleared_table)
     expect stopped.stdout.starts_with("Stopped after ")
-    expect stopped == run_command("{limit} -", input: cleared_table)
+    expect stopped == with_last_line(run_command("{limit} -", input: cleared_table), unfinished)
+  })
+}
+
+test "a run that's stopped just short says that unread bytes weren't counted" with scenarios {
+  stdout = """
+    Stopped after 1,563 instructions.
+
+    Bytes
+      stored in buffers  4,096
+        dead                 0  0.0%  overwritten before being read
+        silent               0  0.0%  the value was already there
+      sent to devices        0        never waste
+
+    Nothing was wasted.
+    Unread bytes weren't counted, since the program didn't finish.
+
+    """
+  with_tool(() => {
+    expect run_command("--unread --max-steps 1563 -", input: cleared_table)
+      == CommandResult { stdout }
   })
 }
 
@@ -1472,7 +1499,7 @@ test "a run that faults doesn't call dead what its program was about to read" wi
     """
   with_tool(() => {
     faulted = run_command("--unread -", input: divide)
-    expect faulted.stdout.starts_with(expected)
+    expect faulted.stdout == expected + unfinished
     expect faulted.exit_code == 1
       and faulted.stderr == "wasted: fault at main:4: division by zero\n"
   })

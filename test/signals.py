@@ -69,7 +69,9 @@ def test_a_signal_gives_the_grouped_report():
 def test_a_run_that_a_signal_stops_counts_no_unread_bytes():
     with started(ENDLESS, "--unread") as process:
         process.send_signal(SIGINT)
-        assert b"(end of run)" not in expect_stopped_by(SIGINT, process, "--unread")
+        report = expect_stopped_by(SIGINT, process, "--unread")
+        assert b"(end of run)" not in report
+        assert report.endswith(b"\nUnread bytes weren't counted, since the program didn't finish.\n")
 
 
 # Each call in the tree at the end of this chain searches 60,000 others for recursion, so a million
