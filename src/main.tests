@@ -1362,6 +1362,26 @@ test "--unread only adds pairs, however the run ends" (sample: Sample, limit: u8
   })
 }
 
+fn dead_total(report: Str) -> Int? {
+  row = try squeezed(report).first_where(line => line.starts_with("dead "))
+  (try row.words().get(1)).replace(",", "").to_int()
+}
+
+test "--unread counts every unread byte, or counts none and says so" (sample: Sample, limit: u8)
+    with scenarios {
+  unread = model.profile(sample.lines(), 400, limit).unread.size
+  with_tool(() => {
+    command = "- -q --max-steps 400 --max-records {limit}"
+    without = run_command(command, input: sample.source()).stdout
+    ran = run_command("{command} --unread", input: sample.source()).stdout
+    if ran.strip_prefix(without) is some(rest) and rest != "" {
+      expect rest.starts_with("Unread bytes weren't counted, since ") and rest.count("\n") == 1
+    } else {
+      expect dead_total(without) is some(dead) and dead_total(ran) == dead + unread
+    }
+  })
+}
+
 const table_example: [u8] = embed "../examples/table.asm"
 const table_example_report: [u8] = embed "../test/expected/table.txt"
 

@@ -57,6 +57,8 @@ pub data Outcome {
   findings: List<Finding> = [],  // In the order that they were found.
   records: Set<Record> = Set(),
   marks: Marks = Marks {},
+  // What was unread at the end, whether or not it's among the findings.
+  unread: List<Finding> = [],
 }
 
 type Model {
@@ -99,7 +101,11 @@ pub fn profile(
     if model.outcome.records.size > max_records { model.outcome.ending = :too_many_records }
   }
 
-  if with_unread and model.outcome.ending is :finished { model.find_unread() }
+  model.find_unread()
+  if with_unread and model.outcome.ending is :finished {
+    model.outcome.findings.extend(model.outcome.unread)
+  }
+
   model.outcome
 }
 
@@ -108,7 +114,7 @@ fn Model.find_unread(edit self) {
     for offset in 0..area.size {
       byte = @bytes.get((area, offset)) else continue
       if area is :console or not byte.is_owed_a_read { continue }
-      @outcome.findings.push(Finding {
+      @outcome.unread.push(Finding {
         kind: "dead",
         earlier: byte.writer,
         later: "(end of run)",
