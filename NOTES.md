@@ -24,6 +24,7 @@
     no records, and changes neither where a run stops nor its exit code.
 14. After its last `...`, or throughout if it has none, a path shows the innermost calls that were
     really open.
+15. `--unread` counts every unread byte, or counts none and says so.
 
 ## Other rules
 

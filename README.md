@@ -118,7 +118,9 @@ a device's register.
 
 **A run that doesn't finish counts no unread bytes,** whether it faults or is stopped by `--max-steps`,
 `--max-records` or a signal. Its program may have been about to read them, so it wouldn't be safe to
-leave those stores out.
+leave those stores out. It gets the report that it has without the option, and then:
+
+    Unread bytes weren't counted, since the program didn't finish.
 
 ## The machine
 

@@ -57,6 +57,7 @@ pub data Outcome {
   findings: List<Finding> = [],  // In the order that they were found.
   records: Set<Record> = Set(),
   marks: Marks = Marks {},
+  last_line: Text = "",
   // What was unread at the end, whether or not it's among the findings.
   unread: List<Finding> = [],
 }
@@ -102,11 +103,16 @@ pub fn profile(
   }
 
   model.find_unread()
-  if with_unread and model.outcome.ending is :finished {
-    model.outcome.findings.extend(model.outcome.unread)
-  }
-
+  if with_unread { model.outcome.count_unread() }
   model.outcome
+}
+
+fn Outcome.count_unread(edit self) {
+  if @ending is not :finished {
+    @last_line = "Unread bytes weren't counted, since the program didn't finish.\n"
+  } else {
+    @findings.extend(@unread)
+  }
 }
 
 fn Model.find_unread(edit self) {

@@ -161,7 +161,10 @@ fn ranked_sections(outcome: Outcome, top: Int, max_ranges: Int, grouping: Groupi
 
 pub fn text(outcome: Outcome, top: Int, max_ranges: Int, grouping: Grouping = Grouping {}) -> Text {
   findings = outcome.findings
-  if findings.is_empty() { return summary(outcome) + "Nothing was wasted.\n" }
+  if findings.is_empty() {
+    return summary(outcome) + "Nothing was wasted.\n{outcome.last_line}"
+  }
+
   var out = summary(outcome) + ranked_sections(outcome, top, max_ranges, grouping)
   for area in Area.all {
     rows = ["dead", "silent"]
@@ -172,5 +175,6 @@ pub fn text(outcome: Outcome, top: Int, max_ranges: Int, grouping: Grouping = Gr
     if rows != "" { out.add("Buffer {area.name}, {area.size} bytes\n{rows}\n") }
   }
 
-  out + "A picture spans its buffer: # all these bytes had waste, + some did, . none did.\n"
+  out.add("A picture spans its buffer: # all these bytes had waste, + some did, . none did.\n")
+  out + outcome.last_line
 }

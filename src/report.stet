@@ -17,17 +17,25 @@ pub data Limits { entries: Size, ranges: RangeCount }
 const label_width = 16
 const end_of_run_text = "(end of run)"
 
+// Why unread bytes weren't counted, although they were asked for.
+table Omission | reason: Str {
+  unfinished   | "the program didn't finish"
+}
+
 // The cells whose unread bytes are reported as dead, and the counts of those bytes.
-data Unread { cells: [Cell], counts: Counts }
+data Unread { cells: [Cell] = [], counts: Counts = Counts(), omission: Omission? = none }
 
 // A program that didn't finish may have been about to read its bytes, so they aren't called dead.
 fn find_unread(run: Machine, is_asked_for: Bool) -> Unread {
-  claim if run.state is not :finished { result.cells.is_empty() and result.counts.is_empty() }
-
-  if not is_asked_for or run.state is not :finished {
-    return Unread { cells: [], counts: Counts() }
+  claim (result.omission == :unfinished) == (is_asked_for and run.state is not :finished)
+  claim if is_asked_for and result.omission is none {
+    result.cells == run.memory.shadow.cells and result.counts == unread.count(result.cells)
+  } else {
+    result.cells.is_empty() and result.counts.is_empty()
   }
 
+  if not is_asked_for { return Unread {} }
+  if run.state is not :finished { return Unread { omission: :unfinished } }
   cells = run.memory.shadow.cells
   Unread { cells, counts: unread.count(cells) }
 }
@@ -39,8 +47,9 @@ pub fn text(
   with_unread: Bool = false,
 ) -> Text {
   left = find_unread(run, with_unread)
+  note = left.omission.map(why => "Unread bytes weren't counted, since {why.reason}.\n") else ""
   if run.memory.shadow.ledger.patches.is_empty() and left.counts.is_empty() {
-    return "{summary(run, left)}\nNothing was wasted.\n"
+    return "{summary(run, left)}\nNothing was wasted.\n{note}"
   }
 
   entries = if shortening.is_asked_for() {
@@ -49,7 +58,7 @@ pub fn text(
     pair_sections(run, left, limits)
   }
 
-  "{summary(run, left)}\n{entries}{buffer_sections(run, left, limits)}"
+  "{summary(run, left)}\n{entries}{buffer_sections(run, left, limits)}{note}"
 }
 
 fn summary(run: Machine, left: Unread) -> Text {
