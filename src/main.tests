@@ -1524,3 +1524,44 @@ test "a run that faults doesn't call dead what its program was about to read" wi
       and faulted.stderr == "wasted: fault at main:4: division by zero\n"
   })
 }
+
+fn stray(address: Str) -> Text {
+  """
+    buffer a 8
+    buffer b 8
+    device console 1
+    func main
+        mov r3, b
+        shr r3, r3, 43
+        store1 [console], r3 + '0'
+        store4 [a], -1
+        load4 r1, [a]
+        store1 [b], 5
+        store1 [{address}], 7
+        load1 r2, [b]
+        ret
+    """
+}
+
+test "an index of about 2^32 faults, and names its own buffer" with scenarios {
+  (address, offset) = each(("a + r1 + 1", 4_294_967_296), ("a + r1", 4_294_967_295))
+  stdout = """
+    2
+
+    Faulted after 6 instructions.
+
+    Bytes
+      stored in buffers  5
+        dead             0  0.0%  overwritten before being read
+        silent           0  0.0%  the value was already there
+      sent to devices    1        never waste
+
+    Nothing was wasted.
+
+    """
+  reason = "an access of 1 byte at offset {offset} doesn't fit in a, which has 8 bytes"
+  with_tool(() => {
+    expect run_command("-", input: stray(address))
+      == CommandResult { exit_code: 1, stdout, stderr: "wasted: fault at main:11: {reason}\n" }
+  })
+}
