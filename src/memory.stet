@@ -127,6 +127,22 @@ pub spec fn Memory.allows(self, address: Int, width: Int) -> Bool {
   @extent_at(address) is some(extent) and address % window_size + width <= extent.size
 }
 
+// An index that's off by less than 2^42, either way, reaches its own region or nothing.
+pub proof fn a_stray_index_reaches_no_other_region(
+  memory: Memory,
+  index: Int,
+  offset: Int,
+  width: Width,
+) {
+  require 0 <= index < min(memory.extents.size, ledger.max_pages), -(1 << 42) < offset < 1 << 42
+
+  claim memory.allows(region_address(index) + offset, width)
+    == (0 <= offset <= memory.extents[index].size - width)
+  claim if offset >= 0 {
+    memory.extent_at(region_address(index) + offset) == memory.extents[index]
+  }
+}
+
 // A load reads a little-endian number, and changes nothing but a buffer's shadow.
 pub spec fn is_load(before: Memory, after: Memory, address: Int, width: Int, number: Int) -> Bool {
   extent = before.extent_at(address) else return false

@@ -190,3 +190,24 @@ test "what's called dead in a run that's cut short is still dead once it's mende
     expect bytes <= (mended.get(store) else 0)
   }
 }
+
+type Nudge = Int where 1 <= it <= 9
+type Target = Int where 0 <= it <= 2
+
+// Offsets are tried around each power of two, where one region's addresses might meet another's.
+test "a bad access less than 2^42 from a region names it, and the true offset" (
+  target: Target,
+  nudge: Nudge,
+) {
+  name = ["a", "b", "c"][target]
+  for power in 4..=42 {
+    distances = [(1 << power) - nudge, 1 << power, (1 << power) + nudge].filter(n => n < 1 << 42)
+    for offset in distances + distances.map(n => -n) {
+      code = "func main\nmov r1, {offset}\nload1 r2, [{name} + r1]\nret"
+      var run = Machine(assembler.assemble("buffer a 4\ndevice b 4\nbuffer c 4\n{code}"))
+      run.run(10)
+      reason = "an access of 1 byte at offset {offset} doesn't fit in {name}, which has 4 bytes"
+      expect report.fault_text(run) == "fault at main:6: {reason}"
+    }
+  }
+}
