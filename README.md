@@ -162,6 +162,10 @@ one register to that, and an address A two, as in `[grid + r1 + r2 + 4]`. Quotes
 The machine has 256 MiB, given out in pages of 512 bytes, and nests up to 65,536 calls. It faults on
 an access that isn't wholly inside one buffer or device, and on division by zero.
 
+The Nth buffer or device that's declared has the address N × 2^43. A bad access less than 2^42 bytes from
+one's start, on either side, faults with that one's name and the true offset. **A wilder address can
+still land in another buffer,** with no fault.
+
 ## Cost
 
 Each byte has a 32-bit shadow: 31 bits for its last writer, which is one store on one call path, and
@@ -243,6 +247,7 @@ those apart rightly is only tested. So is the printing of every count below.
 
 - It succeeds exactly if it's wholly inside a buffer or a device. It reads or writes its own bytes, and
   leaves the rest of memory and of the shadow alone.
+- If it's less than 2^42 bytes from the start of a buffer or device, it's inside that one or it fails.
 - A byte that has been read since its last store isn't called dead by the next.
 - A byte that's stored in a buffer and overwritten unread is counted as dead or silent, and not both.
 - A store that changes memory is never called silent.

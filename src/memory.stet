@@ -1,7 +1,7 @@
 // The machine's memory: buffers in RAM, which are shadowed, and devices' registers, which aren't.
 //
-// Each region has its own window of addresses. The top half of an address numbers the region, from
-// 1, and the bottom half is an offset in it. So an overrun faults and can't land in a neighbor.
+// Each region has its own window of addresses. The top bits of an address number the region, from
+// 1, and the rest are an offset in it. So an overrun faults, unless it's by a whole window.
 import ./cell { Cell, Writer, no_writer }
 import ./ledger { Pair, Position, add_to_count, page_size, ram_size }
 import ./shadow { Shadow }
@@ -56,10 +56,28 @@ pub type Memory {
     }
   }
 
-pub fn region_address(index: Size) -> Int { (index + 1) << 32 }
+// With any more, the last of the 2^19 regions that fit in RAM would have no positive address.
+const offset_bits = 43
+const window_size = 1 << offset_bits
+
+pub fn region_address(index: Size) -> Int { (index + 1) << offset_bits }
 
 // Returns the index of the region whose window holds an address, and the offset in that window.
-pub fn split_address(address: Int) -> (Int, Int) { ((address >> 32) - 1, address & 0xffff_ffff) }
+fn split_address(address: Int) -> (Int, Int) {
+  ((address >> offset_bits) - 1, address & (window_size - 1))
+}
+
+// Does the same for the region whose start is nearest, on either side, which is the one that a bad
+// address is surely meant for. An address that's just halfway between two has none.
+pub fn nearest_region(address: Int) -> (Int, Int)? {
+  claim every index in 0..ledger.max_pages {
+    offset = address - region_address(index)
+    if -(1 << 42) < offset < 1 << 42 { result is some((i, at)) and i == index and at == offset }
+  }
+
+  (index, shifted) = split_address(address +% window_size / 2)
+  if shifted == 0 { none } else { (index, shifted - window_size / 2) }
+}
 
 // Returns the memory that a region takes up.
 pub fn Region.paged_size(self) -> Int { @size.round_up(page_size) }
@@ -116,8 +134,6 @@ pub proof fn waste_with_unread_bytes_is_at_most_what_was_stored(memory: Memory) 
       + unread.count(memory.shadow.cells).values().sum()
     <= memory.buffer_bytes_stored
 }
-
-const window_size = 1 << 32
 
 spec fn Memory.extent_at(self, address: Int) -> Extent? {
   if address < 0 { none } else { @extents.get(address / window_size - 1) }

@@ -224,13 +224,13 @@ pub fn fault_text(run: Machine) -> Text? {
 
 fn bad_access_text(access: BadAccess, regions: [Region]) -> Text {
   what = "an access of {counted(access.width, "byte")}"
+  if memory.nearest_region(access.address) is some((index, offset))
+      and regions.get(index) is some(region) {
+    size = counted(region.size, "byte")
+    return "{what} at offset {offset} doesn't fit in {region.name}, which has {size}"
+  }
 
-  // An address just below a region is in the window before it, but is surely meant for this one.
-  (index, _) = memory.split_address(access.address +% (1 << 31))
-  region = regions.get(index)
-    else return "{what} at 0x{u64.wrap(access.address).hex(1)} is in no buffer or device"
-  offset = access.address - memory.region_address(index)
-  "{what} at offset {offset} doesn't fit in {region.name}, which has {counted(region.size, "byte")}"
+  "{what} at 0x{u64.wrap(access.address).hex(1)} is in no buffer or device"
 }
 
 fn counted(count: Int, noun: Str) -> Text {

@@ -12,8 +12,10 @@ fn access_text(address: Int) -> Text {
 }
 
 test access_text {
-  1 << 32         => "an access of 2 bytes at offset 0 doesn't fit in b, which has 1 byte"
-  (1 << 32) - 2   => "an access of 2 bytes at offset -2 doesn't fit in b, which has 1 byte"
+  1 << 43         => "an access of 2 bytes at offset 0 doesn't fit in b, which has 1 byte"
+  (1 << 43) - 2   => "an access of 2 bytes at offset -2 doesn't fit in b, which has 1 byte"
+  1 << 42         => "an access of 2 bytes at 0x40000000000 is in no buffer or device"
+  3 << 42         => "an access of 2 bytes at 0xc0000000000 is in no buffer or device"
   0               => "an access of 2 bytes at 0x0 is in no buffer or device"
   -8              => "an access of 2 bytes at 0xfffffffffffffff8 is in no buffer or device"
   Int.max_value() => "an access of 2 bytes at 0x7fffffffffffffff is in no buffer or device"

@@ -44,6 +44,18 @@ expect_text out '[################################] 268,435,456 bytes'
 expect_text out '#1  268,435,456 dead bytes, 100.0% of the waste, from 64 pairs'
 expect_text out 'written by       main:5-68'
 
+# The last of the most buffers that there can be is at 2^62, and a bad access far past it names it.
+awk 'BEGIN {
+  for (i = 1; i <= 524288; i++) print "buffer b" i " 512"
+  print "func main\nmov r1, 0x4000_0000_0000_0000\nstore1 [r1], 1\nstore1 [b524288], 2"
+  print "store1 [r1 + 0x3ff_ffff_ffff], 3\nret"
+}' > buffers.asm
+code=0
+"$PROGRAM" buffers.asm > out 2> err || code=$?
+[ "$code" = 1 ] || { echo "expected exit code 1, but got $code"; exit 1; }
+expect_text out 'Buffer b524288, 512 bytes'
+expect_text err "offset 4398046511103 doesn't fit in b524288,"
+
 # Prints a program that reaches its last function by 2^$1 call paths. That has the line $3, and then
 # $2 stores.
 call_tree() {
