@@ -1565,3 +1565,61 @@ test "an index of about 2^32 faults, and names its own buffer" with scenarios {
       == CommandResult { exit_code: 1, stdout, stderr: "wasted: fault at main:11: {reason}\n" }
   })
 }
+
+const too_many_pairs =
+  "Unread bytes weren't counted, since they'd add more pairs than --max-records.\n"
+
+const two_stores = "buffer b 8\nfunc main\nstore4 [b], 1\nstore4 [b + 4], 2\nret"
+
+test "unread bytes aren't counted if they'd add too many pairs, even to one group" with scenarios {
+  expected = """
+    Finished after 3 instructions.
+
+    Bytes
+      stored in buffers  8
+        dead             0  0.0%  overwritten before being read
+        silent           0  0.0%  the value was already there
+      sent to devices    0        never waste
+
+    Nothing was wasted.
+
+    """
+  with_tool(() => {
+    expect run_command("--unread --by calls --max-records 1 -", input: two_stores)
+      == CommandResult { stdout: expected + too_many_pairs }
+  })
+}
+
+test "unread bytes may add just as many pairs as --max-records" with scenarios {
+  stdout = """
+    Finished after 3 instructions.
+
+    Bytes
+      stored in buffers  8
+        dead             8  100.0%  overwritten before being read
+        silent           0    0.0%  the value was already there
+      sent to devices    0          never waste
+
+    #1  4 dead bytes, 50.0% of the waste
+      written by       main:3
+      overwritten by   (end of run)
+      in b             [####....] 4 bytes
+                       at 0-3
+
+    #2  4 dead bytes, 50.0% of the waste
+      written by       main:4
+      overwritten by   (end of run)
+      in b             [....####] 4 bytes
+                       at 4-7
+
+    Buffer b, 8 bytes
+      dead             [########] 8 bytes
+                       at 0-7
+
+    A picture spans its buffer: # all these bytes had waste, + some did, . none did.
+
+    """
+  with_tool(() => {
+    expect run_command("--unread --max-records 2 -", input: two_stores) == CommandResult { stdout }
+  })
+}
