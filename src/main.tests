@@ -1623,3 +1623,39 @@ test "unread bytes may add just as many pairs as --max-records" with scenarios {
     expect run_command("--unread --max-records 2 -", input: two_stores) == CommandResult { stdout }
   })
 }
+
+type Slot = Int where 0 <= it <= 7
+type Touch = store(Slot) | load(Slot)
+
+// The samples make far more records than unread pairs, so a limit seldom falls between the two.
+test "--max-records bounds the pairs that --unread adds, and only its own count" (
+  touches: List<Touch>,
+  grouping: Grouping,
+) with scenarios {
+  var source = "buffer b 1024\nfunc main\n", unread = Set<Slot>(), records = 0
+  for i, touch in touches.first_items(16) {
+    match touch {
+      :store(slot) => {
+        source.add("store2 [b + {slot * 73}], {i + 1}\n")  // The last slot is in two pages.
+        if not unread.add(slot) {
+          records += if slot == 7 { 2 } else { 1 }
+        }
+      }
+      :load(slot) => {
+        source.add("load2 r1, [b + {slot * 73}]\n")
+        _ = unread.swap_remove(slot)
+      }
+    }
+  }
+
+  source.add("ret")
+  with_tool(() => {
+    command = "- {grouping.options()}"
+    counted = run_command("{command} --unread", input: source)
+    uncounted = with_last_line(run_command(command, input: source), too_many_pairs)
+    for limit in records..=max(records, unread.size) {
+      expect run_command("{command} --unread --max-records {limit}", input: source)
+        == if unread.size <= limit { counted } else { uncounted }
+    }
+  })
+}
