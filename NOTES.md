@@ -37,6 +37,7 @@
   reads as zeros. So clearing a new buffer and then filling it shows as dead.
 - A store that's still unread when the run ends is dead only with `--unread`, and only if the program
   finished. So a program that loops forever never shows its unread bytes.
+- A run that didn't finish says so in its last line, however many pairs its unread bytes would add.
 - `--unread` doesn't count a byte whose last store was silent (rule 2), or a device's register (rule 3).
 - A store that never runs still reserves a writer, on each path to its function. So 65,536 paths to a
   function with 32,768 stores fault with "too many call paths", even if nothing is stored.

@@ -51,7 +51,7 @@ none. It changes no pair, group or rank. A fault's message is marked too, always
 | `--depth N` | Group pairs by the last N steps of their paths, where N is at least 1 |
 | `--unread` | Also count as dead the bytes that are still unread when the program finishes. See Unread bytes |
 | `--max-steps N` | Stop after N instructions, and report on those. Without it a run may go on until Ctrl-C |
-| `--max-records N` | Stop once the run has made more than N records (10,000,000), and report on it so far. This bounds its memory (see Cost) |
+| `--max-records N` | Stop once the run has made more than N records (10,000,000), and report on it so far. This bounds its memory (see Cost). It also limits the pairs that `--unread` adds |
 | `-q`, `--quiet` | Leave out what the program prints, which otherwise comes before the report |
 
 It exits with 0 after a report, with 1 if the program faulted (the run so far is still reported), with
@@ -121,6 +121,11 @@ a device's register.
 leave those stores out. It gets the report that it has without the option, and then:
 
     Unread bytes weren't counted, since the program didn't finish.
+
+**Nor are any counted if they'd add more pairs than `--max-records`,** which bounds their memory. Only
+their own pairs count for this, before any grouping. The exit code stays, and the last line is then:
+
+    Unread bytes weren't counted, since they'd add more pairs than --max-records.
 
 ## The machine
 

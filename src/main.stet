@@ -67,7 +67,12 @@ fn run_and_print(edit run: Machine, options: Options) {
     write_in_full(if last == '\n' { "\n" } else { "\n\n" })
   }
 
-  limits = report.Limits { entries: options.top, ranges: options.ranges }
+  limits = report.Limits {
+    entries: options.top,
+    ranges: options.ranges,
+    unread_pairs: options.max_records,
+  }
+
   shortening = Shortening { detail: options.detail, depth: options.depth }
   write_in_full(report.text(run, limits, shortening, with_unread: options.unread))
 }

@@ -1233,9 +1233,24 @@ test "unread bytes make no records" with scenarios {
     A picture spans its buffer: # all these bytes had waste, + some did, . none did.
 
     """
+  uncounted = """
+    Finished after 6 instructions.
+
+    Bytes
+      stored in buffers  24
+        dead              0  0.0%  overwritten before being read
+        silent            0  0.0%  the value was already there
+      sent to devices     0        never waste
+
+    Nothing was wasted.
+    Unread bytes weren't counted, since they'd add more pairs than --max-records.
+
+    """
   with_tool(() => {
-    expect run_command("--unread --max-records 0 -", input: source)
+    expect run_command("--unread --max-records 2 -", input: source)
       == CommandResult { stdout: expected }
+    expect run_command("--unread --max-records 0 -", input: source)
+      == CommandResult { stdout: uncounted }
   })
 }
 
@@ -1369,7 +1384,7 @@ fn dead_total(report: Str) -> Int? {
 
 test "--unread counts every unread byte, or counts none and says so" (sample: Sample, limit: u8)
     with scenarios {
-  unread = model.profile(sample.lines(), 400, limit).unread.size
+  outcome = model.profile(sample.lines(), 400, limit, with_unread: true)
   with_tool(() => {
     command = "- -q --max-steps 400 --max-records {limit}"
     without = run_command(command, input: sample.source()).stdout
@@ -1377,8 +1392,10 @@ test "--unread counts every unread byte, or counts none and says so" (sample: Sa
     if ran.strip_prefix(without) is some(rest) and rest != "" {
       expect rest.starts_with("Unread bytes weren't counted, since ") and rest.count("\n") == 1
     } else {
-      expect dead_total(without) is some(dead) and dead_total(ran) == dead + unread
+      expect dead_total(without) is some(dead) and dead_total(ran) == dead + outcome.unread.size
     }
+
+    expect squeezed(ran) == squeezed(model_report.text(outcome, 10, 4))
   })
 }
 

@@ -128,11 +128,13 @@ pub proof fn waste_is_at_most_what_was_stored(memory: Memory) {
     <= memory.buffer_bytes_stored
 }
 
-pub proof fn waste_with_unread_bytes_is_at_most_what_was_stored(memory: Memory) {
-  claim memory.shadow.ledger.charged_as(:dead)
-      + memory.shadow.ledger.charged_as(:silent)
-      + unread.count(memory.shadow.cells).values().sum()
-    <= memory.buffer_bytes_stored
+pub proof fn waste_with_unread_bytes_is_at_most_what_was_stored(memory: Memory, max_pairs: Size) {
+  claim if unread.count(memory.shadow.cells, max_pairs) is some(counts) {
+    memory.shadow.ledger.charged_as(:dead)
+        + memory.shadow.ledger.charged_as(:silent)
+        + counts.values().sum()
+      <= memory.buffer_bytes_stored
+  }
 }
 
 spec fn Memory.extent_at(self, address: Int) -> Extent? {

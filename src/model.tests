@@ -103,13 +103,15 @@ pub fn profile(
   }
 
   model.find_unread()
-  if with_unread { model.outcome.count_unread() }
+  if with_unread { model.outcome.count_unread(max_records) }
   model.outcome
 }
 
-fn Outcome.count_unread(edit self) {
+fn Outcome.count_unread(edit self, max_records: Int) {
   if @ending is not :finished {
     @last_line = "Unread bytes weren't counted, since the program didn't finish.\n"
+  } else if Set.of(@unread.map(found => copy found.earlier)).size > max_records {
+    @last_line = "Unread bytes weren't counted, since they'd add more pairs than --max-records.\n"
   } else {
     @findings.extend(@unread)
   }

@@ -11,25 +11,36 @@ import ./unread { Counts, end_of_run }
 
 pub type RangeCount = Int where it > 0
 
-// How many pairs or groups to show, and how many ranges of offsets or lines to put in each list.
-pub data Limits { entries: Size, ranges: RangeCount }
+// How many pairs or groups to show, how many ranges of offsets or lines to put in each list, and
+// how many pairs unread bytes may add.
+pub data Limits {
+  entries: Size,
+  ranges: RangeCount,
+  unread_pairs: Size = machine.default_max_records,
+}
 
 const label_width = 16
 const end_of_run_text = "(end of run)"
 
 // Why unread bytes weren't counted, although they were asked for.
-table Omission | reason: Str {
-  unfinished   | "the program didn't finish"
+table Omission   | reason: Str {
+  unfinished     | "the program didn't finish"
+  too_many_pairs | "they'd add more pairs than --max-records"
 }
 
 // The cells whose unread bytes are reported as dead, and the counts of those bytes.
 data Unread { cells: [Cell] = [], counts: Counts = Counts(), omission: Omission? = none }
 
 // A program that didn't finish may have been about to read its bytes, so they aren't called dead.
-fn find_unread(run: Machine, is_asked_for: Bool) -> Unread {
+fn find_unread(run: Machine, is_asked_for: Bool, max_pairs: Size) -> Unread {
   claim (result.omission == :unfinished) == (is_asked_for and run.state is not :finished)
+  claim (result.omission == :too_many_pairs)
+    == (is_asked_for
+      and run.state is :finished
+      and unread.pair_count(run.memory.shadow.cells) > max_pairs)
   claim if is_asked_for and result.omission is none {
-    result.cells == run.memory.shadow.cells and result.counts == unread.count(result.cells)
+    result.cells == run.memory.shadow.cells
+      and unread.count(result.cells, max_pairs) == result.counts
   } else {
     result.cells.is_empty() and result.counts.is_empty()
   }
@@ -37,7 +48,8 @@ fn find_unread(run: Machine, is_asked_for: Bool) -> Unread {
   if not is_asked_for { return Unread {} }
   if run.state is not :finished { return Unread { omission: :unfinished } }
   cells = run.memory.shadow.cells
-  Unread { cells, counts: unread.count(cells) }
+  counts = unread.count(cells, max_pairs) else return Unread { omission: :too_many_pairs }
+  Unread { cells, counts }
 }
 
 pub fn text(
@@ -46,7 +58,7 @@ pub fn text(
   shortening: Shortening = Shortening {},
   with_unread: Bool = false,
 ) -> Text {
-  left = find_unread(run, with_unread)
+  left = find_unread(run, with_unread, limits.unread_pairs)
   note = left.omission.map(why => "Unread bytes weren't counted, since {why.reason}.\n") else ""
   if run.memory.shadow.ledger.patches.is_empty() and left.counts.is_empty() {
     return "{summary(run, left)}\nNothing was wasted.\n{note}"

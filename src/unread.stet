@@ -1,7 +1,7 @@
 // Finds the bytes that were stored and never read, in the shadow that a run leaves behind.
 //
-// They aren't charged to the ledger. No limit on records applies to them, and a patch for each
-// writer in each page can take a hundred times the memory of the buffers.
+// They aren't charged to the ledger. They make no records, and a patch for each writer in each page
+// can take a hundred times the memory of the buffers.
 import ./cell { Cell, Writer, no_writer }
 import ./ledger { ByteCount, Pair, Patch, page_size }
 
@@ -17,15 +17,34 @@ spec fn left_by(cells: [Cell], writer: Writer) -> Int {
   cells.count(cell => writer != no_writer and cell.writer() == writer and not cell.was_read())
 }
 
-pub fn count(cells: [Cell]) -> Counts {
+// A writer makes one pair, at the first byte that it left unread.
+pub spec fn pair_count(cells: [Cell]) -> Int {
+  claim every end in 0..=cells.size { end == cells.size or pair_count(cells[..end]) <= result }
+
+  last = cells.last() else return 0
+  before = cells[..cells.size - 1]
+  pair_count(before) + Int(last.is_pending() and left_by(before, last.writer()) == 0)
+}
+
+// Returns none if there would be more than `max_pairs` counts.
+pub fn count(cells: [Cell], max_pairs: Size) -> Counts? {
+  claim (result is none) == (pair_count(cells) > max_pairs)
+
   // Each unread byte is counted once, for its last writer, and no other byte is.
-  claim every writer: Writer { (result.get(writer) else 0) == left_by(cells, writer) }
-  claim every _, bytes in result { bytes > 0 }
-  claim result.values().sum() == cells.count(cell => cell.is_pending())
+  claim if result is some(counts) {
+    every writer: Writer { (counts.get(writer) else 0) == left_by(cells, writer) }
+      and every _, bytes in counts { bytes > 0 }
+      and counts.values().sum() == cells.count(cell => cell.is_pending())
+  }
 
   var counts = Counts()
-  for cell in cells {
-    if cell.is_pending() { counts.get_or_insert(cell.writer(), 0) += 1 }
+  for at, cell in cells {
+    // This is what bounds the memory, even if the answer is none.
+    invariant counts.size == pair_count(cells[..at]) <= max_pairs
+
+    if not cell.is_pending() { continue }
+    if counts.size == max_pairs and not counts.has(cell.writer()) { return none }
+    counts.get_or_insert(cell.writer(), 0) += 1
   }
 
   counts

@@ -9,7 +9,9 @@ test "a byte is counted for its last store, unless it was read, preset or stored
     stored.after_store(3, true),
     cell.preset.after_store(7, false),
   ]
-  expect count(cells).map((writer, bytes) => (Int(writer), Int(bytes))) == [(7, 2), (3, 1)]
+  counts = count(cells, 2) else panic("two writers left bytes unread")
+  expect counts.map((writer, bytes) => (Int(writer), Int(bytes))) == [(7, 2), (3, 1)]
+  expect count(cells, 1) is none
 }
 
 type FewWriters = u32 where it <= 3
@@ -38,6 +40,7 @@ test "the patches and the counts have each unread byte once" (
   })
 
   expect found == expected
-  expect count(cells).map((writer, bytes) => (pair_of(writer), Int(bytes)))
+  counts = count(cells, 3) else panic("there are three writers")
+  expect counts.map((writer, bytes) => (pair_of(writer), Int(bytes)))
     == expected.group_by(byte => byte.0).map((pair, bytes) => (pair, Int(bytes.size)))
 }

@@ -36,7 +36,7 @@ awk 'BEGIN {
   for (i = 0; i < 64; i++) print "store8 [r1 + " 8 * i "], 1"
   print "add r1, r1, 512\nblt r1, all.end, again\nret"
 }' > unrolled.asm
-"$PROGRAM" unrolled.asm --unread --max-records 0 > out
+"$PROGRAM" unrolled.asm --unread --max-records 64 > out
 expect_text out 'at 72-79 (524,288 times, 512 apart)'
 expect_text out 'Not shown: 54 pairs with 226,492,416 bytes.'
 expect_text out '[################################] 268,435,456 bytes'
@@ -72,6 +72,18 @@ call_tree() {
 call_tree 20 1 '' > paths.asm
 "$PROGRAM" paths.asm > out
 expect_text out 'Not shown: 1,048,565 pairs with 8,388,520 bytes.'
+
+# Each of 2^14 paths to 2^12 stores leaves a byte of its own unread, which would add 2^26 pairs.
+awk 'BEGIN {
+  print "buffer b 64 * 1024 * 1024\nfunc main\ncall f0\nret"
+  for (i = 0; i < 14; i++) print "func f" i "\ncall f" i + 1 "\ncall f" i + 1 "\nret"
+  print "func f14"
+  for (i = 0; i < 4096; i++) print "store1 [b + r1 + " i "], 1"
+  print "add r1, r1, 4096\nret"
+}' > own.asm
+"$PROGRAM" own.asm --unread --max-records 40000 > out
+expect_text out 'Nothing was wasted.'
+expect_text out "Unread bytes weren't counted, since they'd add more pairs than --max-records."
 
 # 2^16 paths to 2^15 stores need one more writer than a shadow cell can hold.
 call_tree 16 32768 ret > writers.asm
