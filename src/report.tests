@@ -1,3 +1,7 @@
+import tasks
+import ./assembler
+import ./short_paths { Detail }
+
 test percent {
   0, 0                             => "0.0%"
   1, 3                             => "33.3%"
@@ -19,4 +23,28 @@ test access_text {
   0               => "an access of 2 bytes at 0x0 is in no buffer or device"
   -8              => "an access of 2 bytes at 0xfffffffffffffff8 is in no buffer or device"
   Int.max_value() => "an access of 2 bytes at 0x7fffffffffffffff is in no buffer or device"
+}
+
+// Fills a buffer once, by a loop that's unrolled into `stores` stores.
+fn unrolled(size: Int, stores: Int, width: Int) -> Machine {
+  var source = "buffer all {size}\nfunc main\nmov r1, all\nagain:\n"
+  for i in 0..stores { source.add("store{width} [r1 + {width * i}], 1\n") }
+  stride = width * stores
+  source.add("add r1, r1, {stride}\nble r1, all.end - {stride}, again\nret")
+  var run = Machine(assembler.assemble(source))
+  run.run(4 * size)
+  run
+}
+
+// Returns the report with --unread. The test fails if making it takes over a megabyte.
+fn report_in_little_memory(run: Machine, entries: Size, shortening: Shortening) -> Text {
+  tasks.isolated(limits: tasks.Limits { memory: 1 << 20 }, () => {
+    text(run, Limits { entries, ranges: 4 }, shortening, with_unread: true)
+  })
+}
+
+test "showing every pair of an unrolled loop takes less memory than its buffer" {
+  (stores, width, last) = each((64, 8, "504-511"), (512, 1, "511"))
+  shown = report_in_little_memory(unrolled(1 << 20, stores, width), stores, Shortening {})
+  expect shown.contains("\n#{stores}  ") and shown.contains("at {last} (2,048 times, 512 apart)\n")
 }
