@@ -48,3 +48,18 @@ test "showing every pair of an unrolled loop takes less memory than its buffer" 
   shown = report_in_little_memory(unrolled(1 << 20, stores, width), stores, Shortening {})
   expect shown.contains("\n#{stores}  ") and shown.contains("at {last} (2,048 times, 512 apart)\n")
 }
+
+type StoreCount = Int where 1 <= it <= 256
+type WidthLog = Int where 0 <= it <= 3
+
+test "the report's memory doesn't multiply its entries by their pages, for any loop or grouping" (
+  stores: StoreCount,
+  width_log: WidthLog,
+  detail: Detail,
+  is_cut: Bool,
+) {
+  set_time_limit(120s)
+  shortening = Shortening { detail, depth: if is_cut { 1 } else { none } }
+  shown = report_in_little_memory(unrolled(1 << 17, stores, 1 << width_log), stores, shortening)
+  expect shown.count(end_of_run_text) == if detail is :stores { stores } else { 1 }
+}
