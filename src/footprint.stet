@@ -4,11 +4,13 @@ import ./ledger { PageBits, Patch, page_size }
 import ./memory { Extent, RegionSize }
 import ./unread
 
-// `wasted` counts a byte each time that it was wasted. `pages` counts from the buffer's start.
+pub type RangeCount = Int where it > 0
+
+// All that the report shows of the waste in a buffer.
 pub type Footprint {
-  size: RegionSize,
-  pub readonly wasted: Int = 0,
-  pages: Map<Int, PageBits> = Map(),
+  pub readonly wasted: Int,  // This counts a byte each time that it was wasted.
+  pub readonly picture: Text,
+  listing: Listing,
 }
 
 // A footprint for each buffer that has one, by the index of its region.
@@ -20,122 +22,177 @@ pub fn gather<K: Key + Copy>(
   extents: [Extent],
   patches: [Patch],
   cells: [Cell],
+  max_ranges: RangeCount,
   group: fn(ledger.Pair) -> K?,
 ) -> Map<K, Footprints> {
-  var groups = Map<K, Footprints>()
+  var bitmaps = Map<(K, Int), Bitmap>(), groups = Map<K, Footprints>()
   for patch in patches {
-    if group(patch.pair) is some(key) {
-      add_patch(edit groups.get_or_insert(key, Map()), extents, patch)
+    key = group(patch.pair) else continue
+    position = Int(patch.page) * page_size
+    region = extents.partition_point(extent => extent.start <= position) - 1
+    page = (position - extents[region].start) / page_size
+    bitmaps.get_or_insert((key, region), Bitmap {}).add(page, patch)
+  }
+
+  // No limit bounds the number of unread patches. But they come in order, so they only go into a
+  // bitmap where they have to be merged with the ledger's.
+  for region, extent in extents {
+    if cells.is_empty() { break }
+    var sweeps = Map<K, Sweep>()
+    unread.each_patch(cells[extent.start..extent.start + extent.size], patch => {
+      key = group(patch.pair) else return
+      if edit bitmaps.get((key, region)) is some(bitmap) { return bitmap.add(patch.page, patch) }
+      edit sweep = sweeps.get_or_insert_by(key, () => Sweep(extent.size, max_ranges))
+      sweep.wasted += patch.bytes
+      sweep.add(patch.page, patch.affected)
+    })
+
+    for key, sweep in take sweeps {
+      groups.get_or_insert(key, Map())[region] = sweep.into_footprint()
     }
   }
 
-  unread.each_patch(cells, patch => {
-    if group(patch.pair) is some(key) {
-      add_patch(edit groups.get_or_insert(key, Map()), extents, patch)
-    }
-  })
+  for (key, region), bitmap in take bitmaps {
+    var sweep = Sweep(extents[region].size, max_ranges)
+    sweep.wasted = bitmap.wasted
+    for page in bitmap.pages.keys().sorted() { sweep.add(page, bitmap.pages[page]) }
+    groups.get_or_insert(key, Map())[region] = sweep.into_footprint()
+  }
 
   groups
 }
 
-fn add_patch(edit footprints: Footprints, extents: [Extent], patch: Patch) {
-  position = Int(patch.page) * page_size
-  region = extents.partition_point(extent => extent.start <= position) - 1
-  extent = extents[region]
-  edit footprint = footprints.get_or_insert(region, Footprint { size: extent.size })
-  footprint.add((position - extent.start) / page_size, patch)
-}
+// Takes patches in any order, and memory for each page that they're in. Here and in a Sweep,
+// pages count from the buffer's start.
+data Bitmap { wasted: Int = 0, pages: Map<Int, PageBits> = Map() }
 
-fn Footprint.add(edit self, page: Int, patch: Patch) {
+fn Bitmap.add(edit self, page: Int, patch: Patch) {
   @wasted += patch.bytes
   edit bits = @pages.get_or_insert(page, [0; page_size / 64])
   for i, word in patch.affected { bits[i] |= word }
 }
 
-// Passes the start and end of each longest run of affected bytes, in order.
-fn Footprint.each_run(self, visit: fn(Int, Int)) {
-  var start = 0, end = 0
-  for page in @pages.keys().sorted() {
-    for i, word in @pages[page] {
-      var rest = word
-      while rest != 0 {
-        skipped = rest.trailing_zeros()
-        at = page * page_size + i * 64 + skipped
-        if at != end {
-          if start < end { visit(start, end) }
-          start = at
-        }
+// Takes a buffer's affected bytes in order, and keeps only what its footprint will show. So its
+// memory doesn't grow with the pages that it covers.
+data Sweep {
+  wasted: Int = 0,
+  // The latest run of affected bytes, which the next may lengthen.
+  run_start: Int = 0,
+  run_end: Int = 0,
+  stripe: Stripe? = none,  // The runs before it, which it may join.
+  listing: Listing,
+  drawing: Drawing,
+}
 
-        end = at + (~(rest >> skipped)).trailing_zeros()
-        rest &= rest +% (u64(1) << skipped)  // The carry clears the lowest run of ones.
+fn Sweep.new(size: RegionSize, max_ranges: RangeCount) -> Sweep {
+  Sweep { listing: Listing { max_ranges }, drawing: Drawing(size) }
+}
+
+// These bytes have to come after all that were added before.
+fn Sweep.add(edit self, page: Int, bits: PageBits) {
+  for i, word in bits {
+    var rest = word
+    while rest != 0 {
+      skipped = rest.trailing_zeros()
+      at = page * page_size + i * 64 + skipped
+      if at != @run_end {
+        @end_run()
+        @run_start = at
       }
+
+      @run_end = at + (~(rest >> skipped)).trailing_zeros()
+      rest &= rest +% (u64(1) << skipped)  // The carry clears the lowest run of ones.
     }
   }
+}
 
-  if start < end { visit(start, end) }
+// Three or more evenly spaced runs are joined in one stripe.
+fn Sweep.end_run(edit self) {
+  if @run_start == @run_end { return }
+  @drawing.add(@run_start, @run_end)
+  run = Stripe { start: @run_start, length: @run_end - @run_start }
+  @stripe = if @stripe is some(stripe) { extend(stripe, run, edit @listing) } else { run }
+}
+
+fn Sweep.into_footprint(take self) -> Footprint {
+  @end_run()
+  if @stripe is some(stripe) { finish(stripe, edit @listing) }
+  while @drawing.marks.size < @drawing.columns() { @drawing.end_column() }
+  Footprint { wasted: @wasted, picture: @drawing.marks, listing: @listing }
 }
 
 const max_columns = 32
 
 // Draws the buffer from left to right. A column is # if all its bytes are affected, + if some are,
-// and . if none is.
-pub fn Footprint.picture(self) -> Text {
-  columns = min(@size, max_columns)
-  edges = List.filled_by(columns + 1, column => (column * @size).ceil_div(columns))
-  var affected = List.filled(columns, 0), column = 0
-  @each_run((start, end) => {
-    var at = start
-    while at < end {
-      while edges[column + 1] <= at { column += 1 }
-      stop = min(end, edges[column + 1])
-      affected[column] += stop - at
-      at = stop
-    }
-  })
+// and . if none is. `marks` has those that are done, and `affected` counts bytes in the next.
+data Drawing { size: RegionSize, marks: Text = "", affected: Int = 0, column_end: Int = 0 }
 
-  var marks = ""
-  for i, count in affected {
-    marks.push(if count == 0 { '.' } else if count < edges[i + 1] - edges[i] { '+' } else { '#' })
+fn Drawing.new(size: RegionSize) -> Drawing {
+  var drawing = Drawing { size }
+  drawing.column_end = drawing.edge(1)
+  drawing
+}
+
+fn Drawing.columns(self) -> Int { min(@size, max_columns) }
+
+fn Drawing.edge(self, column: Int) -> Int { (column * @size).ceil_div(@columns()) }
+
+fn Drawing.add(edit self, start: Int, end: Int) {
+  var at = start
+  while at < end {
+    while @column_end <= at { @end_column() }
+    stop = min(end, @column_end)
+    @affected += stop - at
+    at = stop
   }
+}
 
-  marks
+fn Drawing.end_column(edit self) {
+  width = @column_end - @edge(@marks.size)
+  @marks.push(if @affected == 0 { '.' } else if @affected < width { '+' } else { '#' })
+  @affected = 0
+  @column_end = @edge(@marks.size + 1)
 }
 
 // `count` runs of one length, which start `stride` bytes apart, like a field in a list of records.
 data Stripe { start: Int, length: Int, stride: Int = 0, count: Int = 1 }
 
-// Passes all the runs in order, with three or more evenly spaced ones joined in one stripe.
-fn Footprint.each_stripe(self, visit: fn(Stripe)) {
-  var pending: Stripe? = none
-  @each_run((start, end) => {
-    run = Stripe { start, length: end - start }
-    pending = if pending is some(stripe) { extend(stripe, run, visit) } else { run }
-  })
+// The first stripes, and a count of the bytes in the rest.
+type Listing { max_ranges: RangeCount, stripes: List<Stripe> = [], unlisted: Int = 0 }
+  claim @stripes.size <= @max_ranges
 
-  if pending is some(stripe) { finish(stripe, visit) }
+fn Listing.add(edit self, stripe: Stripe) {
+  if @stripes.size < @max_ranges {
+    @stripes.push(stripe)
+  } else {
+    @unlisted += stripe.length * stripe.count
+  }
 }
 
-// Returns the stripe that ends with `run`, and passes on the runs that can't be part of it.
-fn extend(stripe: Stripe, run: Stripe, visit: fn(Stripe)) -> Stripe {
+// Returns the stripe that ends with `run`, and lists the runs that can't be part of it.
+fn extend(stripe: Stripe, run: Stripe, edit listing: Listing) -> Stripe {
   last = stripe.start + stripe.stride * (stripe.count - 1)
   if run.length == stripe.length {
     if run.start - last == stripe.stride { return Stripe { ..stripe, count: stripe.count + 1 } }
 
     // Any two runs are evenly spaced, so the second may really begin a longer stripe.
-    if stripe.count == 2 { visit(Stripe { start: stripe.start, length: stripe.length }) }
+    if stripe.count == 2 {
+      listing.add(Stripe { start: stripe.start, length: stripe.length })
+    }
+
     if stripe.count <= 2 {
       return Stripe { ..run, start: last, stride: run.start - last, count: 2 }
     }
   }
 
-  finish(stripe, visit)
+  finish(stripe, edit listing)
   run
 }
 
-fn finish(stripe: Stripe, visit: fn(Stripe)) {
-  if stripe.count != 2 { return visit(stripe) }
-  visit(Stripe { start: stripe.start, length: stripe.length })
-  visit(Stripe { start: stripe.start + stripe.stride, length: stripe.length })
+fn finish(stripe: Stripe, edit listing: Listing) {
+  if stripe.count != 2 { return listing.add(stripe) }
+  listing.add(Stripe { start: stripe.start, length: stripe.length })
+  listing.add(Stripe { start: stripe.start + stripe.stride, length: stripe.length })
 }
 
 fn Stripe.text(self) -> Text {
@@ -143,16 +200,8 @@ fn Stripe.text(self) -> Text {
   if @count == 1 { first } else { "{first} ({@count.with_commas()} times, {@stride} apart)" }
 }
 
-// Lists the first `max_ranges` ranges of affected offsets, and counts the bytes in the rest.
-pub fn Footprint.ranges(self, max_ranges: Int) -> Text {
-  require max_ranges > 0
-
-  var listed = List<Text>(), unlisted = 0
-  @each_stripe(stripe => if listed.size < max_ranges {
-    listed.push(stripe.text())
-  } else {
-    unlisted += stripe.length * stripe.count
-  })
-
-  listed.join(", ") + if unlisted == 0 { "" } else { " and {unlisted.with_commas()} more" }
+// Lists the first ranges of affected offsets, and counts the bytes in the rest.
+pub fn Footprint.ranges(self) -> Text {
+  rest = if @listing.unlisted == 0 { "" } else { " and {@listing.unlisted.with_commas()} more" }
+  @listing.stripes.map(stripe => stripe.text()).join(", ") + rest
 }

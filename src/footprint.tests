@@ -1,24 +1,26 @@
+import ./cell
 import ./ledger { Ledger, Pair }
 
 const any_pair = Pair { waste: :dead, earlier: 1, later: 2 }
 
 // The footprint of these offsets in a buffer that isn't the first in RAM.
-fn footprint_of(size: RegionSize, offsets: [Int]) -> Footprint {
+fn footprint_of(size: RegionSize, offsets: [Int], max_ranges: RangeCount) -> Footprint {
   extents = [
     Extent { kind: :buffer, start: 0, size: 1 },
     Extent { kind: :buffer, start: 512, size },
   ]
   var charges = Ledger()
   for offset in offsets { charges.charge(any_pair, 512 + offset, 1) }
-  gather(extents, charges.patches, [], _ => some(0))[0][1]
+  gather(extents, charges.patches, [], max_ranges, _ => some(0))[0][1]
 }
 
 // Each x in the pattern is an affected byte.
-fn drawn(pattern: Str) -> Footprint {
-  footprint_of(pattern.size, List.filled_by(pattern.size, i => i).filter(i => pattern[i] == 'x'))
+fn drawn(pattern: Str, max_ranges: RangeCount = 1) -> Footprint {
+  offsets = List.filled_by(pattern.size, i => i).filter(i => pattern[i] == 'x')
+  footprint_of(pattern.size, offsets, max_ranges)
 }
 
-fn first_three_ranges(pattern: Str) -> Text { drawn(pattern).ranges(3) }
+fn first_three_ranges(pattern: Str) -> Text { drawn(pattern, 3).ranges() }
 
 test first_three_ranges {
   "x"                => "0"
@@ -30,13 +32,12 @@ test first_three_ranges {
 }
 
 test "a run goes on across words and pages" {
-  expect drawn("." + "x".repeat(1100) + ".").ranges(1) == "1-1100"
+  expect drawn("." + "x".repeat(1100) + ".").ranges() == "1-1100"
 }
 
 test "a picture has a column for each byte of a small buffer, and 32 for a large one" {
-  expect drawn("x..xx").picture() == "#..##"
-  expect drawn("x".repeat(33) + ".".repeat(30) + "x").picture()
-    == "################+..............+"
+  expect drawn("x..xx").picture == "#..##"
+  expect drawn("x".repeat(33) + ".".repeat(30) + "x").picture == "################+..............+"
 }
 
 test "waste is split by buffer, and a byte's repeats are counted" {
@@ -48,10 +49,14 @@ test "waste is split by buffer, and a byte's repeats are counted" {
   for at in [1024, 599, 599, 0] { charges.charge(any_pair, at, 1) }
   charges.charge(Pair { ..any_pair, later: 3 }, 1, 1)
   charges.charge(Pair { ..any_pair, waste: :silent }, 2, 1)
-  groups =
-    gather(extents, charges.patches, [], pair => if pair.waste is :dead { some(0) } else { none })
+  groups = gather(extents, charges.patches, [], 9, pair => if pair.waste is :dead {
+    some(0)
+  } else {
+    none
+  })
+
   expect groups.size == 1
-  expect groups[0].map((region, found) => "{region}: {found.wasted} at {found.ranges(9)}")
+  expect groups[0].map((region, found) => "{region}: {found.wasted} at {found.ranges()}")
     == ["1: 1 at 0", "0: 4 at 0-1, 599"]
 }
 
@@ -67,18 +72,46 @@ test "the stripes and the picture show exactly the affected bytes" (runs: List<(
     at += gap + length
   }
 
-  footprint = footprint_of(at, offsets.reversed())
+  footprint = footprint_of(at, offsets.reversed(), offsets.size)
   var covered = List<Int>()
-  footprint.each_stripe(
-    stripe => for i in 0..stripe.count * stripe.length {
+  for stripe in footprint.listing.stripes {
+    for i in 0..stripe.count * stripe.length {
       covered.push(stripe.start + i / stripe.length * stripe.stride + i % stripe.length)
     }
-  )
+  }
+
   expect covered == offsets
 
-  for column, mark in footprint.picture().bytes {
+  for column, mark in footprint.picture.bytes {
     inside = List.filled_by(at, i => i).filter(i => i * 32 / at == column)
     expect (mark == '#') == inside.all(i => offsets.has(i))
     expect (mark == '.') == not inside.any(i => offsets.has(i))
   }
+}
+
+type Source = neither | unread | charged | both
+
+// Unread bytes go straight to a footprint, or through a bitmap if their buffer has any charge.
+test "unread bytes leave the footprint that charging them would" (
+  runs: List<(Source, Length)>,
+  has_charges: Bool,
+) {
+  extents = [
+    Extent { kind: :buffer, start: 0, size: 1 },
+    Extent { kind: :buffer, start: 512, size: 504 + runs.sum(run => run.1) },
+  ]
+  var cells = List.filled(512 + 504, cell.blank), charges = Ledger(), all_charged = Ledger()
+  for (source, length) in runs {
+    is_unread = source is :unread | :both
+    if is_unread { all_charged.charge(any_pair, cells.size, length) }
+    if has_charges and source is :charged | :both {
+      charges.charge(any_pair, cells.size, length)
+      all_charged.charge(any_pair, cells.size, length)
+    }
+
+    cells.grow_by(length, Cell.new(u32(length), not is_unread))
+  }
+
+  expect gather(extents, charges.patches, cells, 3, _ => some(0))
+    == gather(extents, all_charged.patches, [], 3, _ => some(0))
 }

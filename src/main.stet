@@ -5,6 +5,7 @@ import sockets
 import system
 import tasks
 import ./assembler
+import ./footprint { RangeCount }
 import ./machine { Machine, default_max_records }
 import ./program { Program }
 import ./report
@@ -14,7 +15,7 @@ import ./short_paths { Depth, Detail, Shortening }
 data Options {
   program: cli.FileOrDash,
   top: Size = 10,                           // show the N most wasteful pairs, or groups
-  ranges: report.RangeCount = 4,            // list up to N ranges of offsets, or of lines
+  ranges: RangeCount = 4,                   // list up to N ranges of offsets, or of lines
   detail: Detail = :stores,                 // group pairs by this much of their paths
   depth: Depth?,                            // group pairs by the last N steps of their paths
   unread: Bool,                             // count unread bytes as dead, if the program finishes

@@ -1,15 +1,13 @@
 // Words the results of a run.
 import unicode
 import ./cell { Cell, Waste }
-import ./footprint { Footprint, Footprints }
+import ./footprint { Footprint, Footprints, RangeCount }
 import ./ledger { Pair }
 import ./machine { Machine }
 import ./memory { BadAccess, Region }
 import ./ranking
 import ./short_paths { ShortPaths, Shortening }
 import ./unread { Counts, end_of_run }
-
-pub type RangeCount = Int where it > 0
 
 // How many pairs or groups to show, how many ranges of offsets or lines to put in each list, and
 // how many pairs unread bytes may add.
@@ -100,7 +98,7 @@ fn pair_sections(run: Machine, left: Unread, limits: Limits) -> Text {
   all_waste = ranked.sum(entry => entry.bytes)
   shown = ranked.first_items(limits.entries)
   shown_pairs = Set.of(shown.map(entry => entry.pair))
-  footprints = footprint.gather(run.memory.extents, patches, left.cells, pair => {
+  footprints = footprint.gather(run.memory.extents, patches, left.cells, limits.ranges, pair => {
     if shown_pairs.has(pair) { some(pair) } else { none }
   })
 
@@ -115,7 +113,7 @@ fn pair_sections(run: Machine, left: Unread, limits: Limits) -> Text {
     }
 
     out.add(path_rows(waste, run.paths.describe_writer(earlier), later_path))
-    out.add("{buffer_rows(run, footprints[entry.pair], limits)}\n")
+    out.add("{buffer_rows(run, footprints[entry.pair])}\n")
   }
 
   rest = ranked[shown.size..]
@@ -132,7 +130,7 @@ fn group_sections(run: Machine, left: Unread, limits: Limits, shortening: Shorte
 
   // Finding a pair's group is slow, so one pass collects both the stores and the footprints.
   var stores = Map.of(shown, group => (group.leaders, StoreLines {}))
-  footprints = footprint.gather(run.memory.extents, patches, left.cells, pair => {
+  footprints = footprint.gather(run.memory.extents, patches, left.cells, limits.ranges, pair => {
     leaders = ranking.leaders_of(pair, writer => paths.leader(writer))
     edit lines = stores.get(leaders) else return none
     if paths.line(pair.earlier) is some(line) { lines.earlier.add(line) }
@@ -153,7 +151,7 @@ fn group_sections(run: Machine, left: Unread, limits: Limits, shortening: Shorte
     }
 
     out.add(path_rows(waste, paths.describe(earlier, lines.earlier, limits.ranges), later_path))
-    out.add("{buffer_rows(run, footprints[group.leaders], limits)}\n")
+    out.add("{buffer_rows(run, footprints[group.leaders])}\n")
   }
 
   rest = ranked[shown.size..]
@@ -176,10 +174,10 @@ fn path_rows(waste: Waste, earlier: Str, later: Str) -> Text {
   row(earlier_role, earlier) + row(later_role, later)
 }
 
-fn buffer_rows(run: Machine, by_region: Footprints, limits: Limits) -> Text {
+fn buffer_rows(run: Machine, by_region: Footprints) -> Text {
   var out = ""
   for region in by_region.keys().sorted_by(region => (-by_region[region].wasted, region)) {
-    out.add(footprint_rows("in {run.program.regions[region].name}", by_region[region], limits))
+    out.add(footprint_rows("in {run.program.regions[region].name}", by_region[region]))
   }
 
   out
@@ -193,13 +191,19 @@ fn not_shown(count: Int, noun: Str, bytes: Int) -> Text {
 // Shows the waste of all the pairs, including those below the top, in each buffer that has some.
 fn buffer_sections(run: Machine, left: Unread, limits: Limits) -> Text {
   patches = run.memory.shadow.ledger.patches
-  footprints = footprint.gather(run.memory.extents, patches, left.cells, pair => some(pair.waste))
+  footprints = footprint.gather(
+    run.memory.extents,
+    patches,
+    left.cells,
+    limits.ranges,
+    pair => some(pair.waste),
+  )
   var out = ""
   for index, region in run.program.regions {
     var rows = ""
     for waste in Waste.all {
       found = footprints.get(waste)?.get(index) else continue
-      rows.add(footprint_rows(waste.name, found, limits))
+      rows.add(footprint_rows(waste.name, found))
     }
 
     if rows != "" {
@@ -210,9 +214,8 @@ fn buffer_sections(run: Machine, left: Unread, limits: Limits) -> Text {
   out + "A picture spans its buffer: # all these bytes had waste, + some did, . none did.\n"
 }
 
-fn footprint_rows(label: Str, found: Footprint, limits: Limits) -> Text {
-  row(label, "[{found.picture()}] {counted(found.wasted, "byte")}")
-    + row("", "at {found.ranges(limits.ranges)}")
+fn footprint_rows(label: Str, found: Footprint) -> Text {
+  row(label, "[{found.picture}] {counted(found.wasted, "byte")}") + row("", "at {found.ranges()}")
 }
 
 fn row(label: Str, content: Str) -> Text { "  {label.pad_end(label_width)} {content}\n" }

@@ -29,13 +29,18 @@ expect_text out '#1  268,435,455 dead bytes'
 expect_text out '[###############################+]'
 expect_text out 'at 0-268435454'
 
-# A loop that's unrolled into 64 stores leaves all of memory unread. Each store has bytes in every page,
-# which would be 33,554,432 records if they made any.
-awk 'BEGIN {
-  print "buffer all 256 * 1024 * 1024\nfunc main\nmov r1, all\nagain:"
-  for (i = 0; i < 64; i++) print "store8 [r1 + " 8 * i "], 1"
-  print "add r1, r1, 512\nblt r1, all.end, again\nret"
-}' > unrolled.asm
+# Prints a loop that's unrolled into stores of $1 bytes, each of which has bytes in every page. It leaves
+# all of memory unread.
+unrolled() {
+  awk -v width="$1" 'BEGIN {
+    print "buffer all 256 * 1024 * 1024\nfunc main\nmov r1, all\nagain:"
+    for (i = 0; i < 512; i += width) print "store" width " [r1 + " i "], 1"
+    print "add r1, r1, 512\nblt r1, all.end, again\nret"
+  }'
+}
+
+# Its 64 stores would make 33,554,432 records, if unread bytes made any.
+unrolled 8 > unrolled.asm
 "$PROGRAM" unrolled.asm --unread --max-records 64 > out
 expect_text out 'at 72-79 (524,288 times, 512 apart)'
 expect_text out 'Not shown: 54 pairs with 226,492,416 bytes.'
@@ -43,6 +48,10 @@ expect_text out '[################################] 268,435,456 bytes'
 "$PROGRAM" unrolled.asm --unread --by calls > out
 expect_text out '#1  268,435,456 dead bytes, 100.0% of the waste, from 64 pairs'
 expect_text out 'written by       main:5-68'
+unrolled 1 > bytes.asm
+"$PROGRAM" bytes.asm --unread --top 512 > out
+expect_text out '#512  524,288 dead bytes'
+expect_text out 'at 511 (524,288 times, 512 apart)'
 
 # The last of the most buffers that there can be is at 2^62, and a bad access far past it names it.
 awk 'BEGIN {
