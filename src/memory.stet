@@ -152,7 +152,7 @@ pub proof fn a_stray_index_reaches_no_other_region(
   offset: Int,
   width: Width,
 ) {
-  require 0 <= index < min(memory.extents.size, ledger.max_pages), -(1 << 42) < offset < 1 << 42
+  require 0 <= index < memory.extents.size, -(1 << 42) < offset < 1 << 42
 
   claim memory.allows(region_address(index) + offset, width)
     == (0 <= offset <= memory.extents[index].size - width)
