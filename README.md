@@ -187,6 +187,7 @@ counted and has its whole effect, which can be up to 8 records.
 
 **The default limit can take about 2 GB, or 3.3 GB with all 256 MiB of buffers.** These peaks were
 measured at 10,000,000 records, with the report. A large `--top` takes more, for the pairs that it shows.
+So do very many buffers, since an entry lists each that it touched: 524,288 of them took 4.3 GB.
 
 | The records | Memory |
 |-|-|
@@ -213,19 +214,21 @@ Ten million different pairs, each its own group, take 2.2 GB, or 3.5 GB with all
 Millions of long paths are the slowest to group: putting the forty functions at the end of a chain of
 500 takes 7 seconds, or 16 with `--by functions` or `--depth 512`.
 
-**`--unread`** searches the shadow after the run. These are whole runs that leave all 256 MiB unread,
-with the report, on that faster machine:
+**`--unread`** searches the shadow after the run. These are whole runs with 256 MiB of buffers, with the
+report, on that faster machine. All but the third leave every byte unread.
 
 | The program | Without it | `--unread` | `--unread --by calls` |
 |-|-|-|-|
-| A loop unrolled into 64 stores of 8 bytes | 0.3 s, 1.3 GB | 3.2 s, 1.8 GB | 3.1 s, 1.4 GB |
-| A loop unrolled into 64 stores of 1 byte | 1.7 s, 1.3 GB | 11 s, 1.8 GB | 15 s, 1.4 GB |
-| 64 stores of 8 bytes on each of 524,288 paths | 0.5 s, 1.4 GB | 6.5 s, 3.1 GB | 9.5 s, 2.8 GB |
-| A different writer for every byte | 2.9 s, 1.4 GB | 48 s, 14.6 GB | 62 s, 12.1 GB |
+| A loop unrolled into 64 stores of 8 bytes | 0.5 s, 1.3 GB | 2.6 s, 1.3 GB | 2.7 s, 1.3 GB |
+| A loop unrolled into 64 stores of 1 byte | 2.0 s, 1.3 GB | 7.7 s, 1.3 GB | 11 s, 1.3 GB |
+| Just under 10,000,000 pairs, the default limit | 0.6 s, 1.4 GB | 2.8 s, 1.9 GB | 3.5 s, 1.8 GB |
+| 64 stores on each of 524,288 paths, with `--max-records 34000000` | 0.7 s, 1.4 GB | 7.5 s, 3.1 GB | 10 s, 2.8 GB |
+| A different writer for every byte, so that none is counted | 1.8 s, 1.4 GB | 2.8 s, 1.7 GB | 2.8 s, 1.7 GB |
 
-Each pair that it adds takes about 50 bytes, and `--max-records` doesn't limit those, so the last row
-has the most that there can be. Showing all 64 pairs of the first row, by `--top 64`, takes 12 seconds
-and 4.3 GB.
+Each pair that it adds takes about 50 bytes, so the default limit allows 0.5 GB on top of the run's own.
+Raising the limit until the last row is counted takes a minute and 14.5 GB. Showing one of its pairs
+takes little memory, however much of a buffer it covers: `--top 64` on the first row takes 3.4 seconds
+and 1.35 GB, and `--top 512` on a loop of 512 stores of 1 byte takes 15 seconds and 1.35 GB.
 
 ## What's proved, and what's tested
 
@@ -286,13 +289,14 @@ those apart rightly is only tested. So is the printing of every count below.
 
 **Proved of `--unread`,** given the shadow that a run leaves:
 
-- A byte is counted exactly if its last store wasn't silent, and nothing has read it since. It's counted
-  once, for that store. A byte that no store wrote isn't counted, and nor is a device's.
+- No bytes are counted, and the report is given the reason, exactly if the run is reported as stopped or
+  faulted, or they'd add more pairs than the limit. The search never holds more counts than that limit.
+- Otherwise a byte is counted exactly if its last store wasn't silent, and nothing has read it since. It's
+  counted once, for that store. A byte that no store wrote isn't counted, and nor is a device's.
 - Dead, silent and unread bytes together are at most the bytes stored in buffers.
 - Every pair that's ranked without the option is ranked once with it, and has the same bytes. Each pair
   that's added has `(end of run)` as its later path.
 - The pairs, and the groups, still add up to the totals.
-- No unread bytes are counted in a run that's reported as stopped or faulted.
 
 **Proved of one byte,** over any history of loads and stores: leaving out the stores to it that are
 called dead or silent changes nothing that's read from it. That this holds for all of memory at once, and
@@ -302,22 +306,24 @@ for the bytes that `--unread` adds, is only tested, on generated accesses.
 
 - That the assembler accepts valid programs, finds `main`, and gives each instruction the operands,
   target and line number that its text says. So too for each declaration's size and contents, and for
-  whether it's a buffer or a device, which all that's proved about devices depends on.
+  whether it's a buffer or a device, which all that's proved about devices depends on. That a name stands
+  for its own buffer's address.
 - Arithmetic, which way a branch goes, how `sp` moves, the console, and the loop that runs one
   instruction after another and counts them.
 - That the command passes on what's printed as it goes, and carries on until the run passes
   `--max-records`. That it then exits with 4, and its output is what `--max-steps` gives. Memory in
-  bytes, and what the report takes, are only measured.
+  bytes is only measured, apart from that of showing unread bytes (below).
 - All that's said about signals (test/signals.py, which needs Python 3).
 - That a run starts with its preset data, that division by zero and too many nested calls do fault, and
-  that a fault's message gives the right cause.
+  that a fault's message gives the right cause, buffer and offset.
 - The order of pairs that tie, turning marked bytes into each buffer's counts, offsets and picture,
   spelling out a path with its marks, and the rest of the report.
 - What `--by` drops, folds and marks, how `--depth` counts steps, and a group's lines, count of pairs and place
   in a tie. That grouping changes nothing else in the output, or the exit code, and doesn't crash.
-- That `--unread` does look for unread bytes once a program has finished, and that the report
-  prints those counts. Their offsets, pictures and place in a tie, and that `(end of run)` is grouped
-  only with itself. That the option changes neither where a run stops nor its exit code.
+- That the limit on unread pairs is `--max-records`, and that the report prints their counts, or the
+  reason that there are none. Their offsets, pictures and place in a tie, the memory that showing them
+  takes, and that `(end of run)` is grouped only with itself. That the option changes neither where a run
+  stops nor its exit code.
 - That damaged programs don't crash the assembler, the setting up of the machine, or the report. The
   indexes and sums there are checked at run time, as is that the buffers fit in 256 MiB.
 
@@ -325,4 +331,5 @@ Generated programs have loops, recursion, a stack, preset data, a device, faults
 width, some of which cross a page. The command's report on each, apart from the spacing of its columns,
 is compared with that of a plain profiler that shares no code with it (src/model.tests and
 src/model_report.tests). So are its grouped reports, those with `--unread`, the number of records, and
-the instruction at which a limit stops it.
+the instruction at which a limit stops it. Printed paths are also compared with the calls that were really
+open, on generated calls and returns.

@@ -1,5 +1,8 @@
 # Reviews
 
+Gaps 1, 2, 3, 5 and 6 below have since been mended, and README.md now gives the cost in 8. Gaps 4 and 7
+are open.
+
 ## 2027-01-07, at 246075b: no bug found
 
 **Tried,** on the built command:
