@@ -37,7 +37,7 @@
   reads as zeros. So clearing a new buffer and then filling it shows as dead.
 - A store that's still unread when the run ends is dead only with `--unread`, and only if the program
   finished. So a program that loops forever never shows its unread bytes.
-- A run that didn't finish says so in its last line, however many pairs its unread bytes would add.
+- If a run didn't finish, that's the reason that `--unread` gives, however many pairs it would add.
 - `--unread` doesn't count a byte whose last store was silent (rule 2), or a device's register (rule 3).
 - A store that never runs still reserves a writer, on each path to its function. So 65,536 paths to a
   function with 32,768 stores fault with "too many call paths", even if nothing is stored.
@@ -64,6 +64,7 @@
 - A store that's partly over read bytes and partly over unread ones, and changes nothing, is silent
   only in the read ones.
 - An instruction that faults has no effect, and isn't counted.
+- A bad access that's exactly 2^42 bytes from the nearest start is said to be in no buffer or device.
 - A hexadecimal number gives all 64 bits, so `0xffff_ffff_ffff_ffff` is -1. A decimal one has to be
   below 2^63, even after a minus sign, and a sum or product that doesn't fit in 64 signed bits is
   refused. So the lowest number is written `0x8000_0000_0000_0000`.
