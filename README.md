@@ -40,7 +40,8 @@ every path, unless it's the last:
 After its last `...`, or throughout if it has none, a path shows the innermost calls that were really
 open. **The callers before a mark may be an outer call's.** Here `operands` may have been called by some
 other function, deep inside `sum`. The mark replaces the ` > ` before a step, so the first step shown has
-none. It changes no pair, group or rank. A fault's message is marked too, always by line.
+none. It changes no pair, group or rank. A fault's path is marked too, always by line, and is
+never shortened.
 
 | Option | Meaning |
 |-|-|
