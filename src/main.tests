@@ -1,11 +1,11 @@
-// These tests run the real main on a simulated computer.
-import unix
-import server/scenarios { CommandResult, run_command, start_command }
+// What the tests in command/ share. They run the real main on a simulated computer, and there's a
+// file of them for each feature.
+import server/scenarios { CommandResult, run_command }
 import ./model
 import ./model_report { Grouping, squeezed }
 import ./samples { Sample }
 
-const greeter = """
+pub const greeter = """
   device console 1
   buffer letter 1
   func main
@@ -17,7 +17,7 @@ const greeter = """
       ret
   """
 
-const greeter_report = """
+pub const greeter_report = """
   Finished after 6 instructions.
 
   Bytes
@@ -48,148 +48,12 @@ const greeter_report = """
 
   """
 
-fn with_tool(scene: fn()) {
+pub fn with_tool(scene: fn()) {
   scenarios.run(main, autostart: false, files: [("greeter.asm", greeter)], scene)
 }
 
-test "the report follows what the program prints" with scenarios {
-  with_tool(() => {
-    expect run_command("greeter.asm") == CommandResult { stdout: "i\n\n{greeter_report}" }
-    expect run_command("-q -", input: greeter) == CommandResult { stdout: greeter_report }
-  })
-}
-
-test "the pairs below the top are added up" with scenarios {
-  with_tool(() => {
-    top_one = run_command("greeter.asm --top 1").stdout
-    expect top_one.contains("#1") and not top_one.contains("#2")
-    expect top_one.contains("\nNot shown: 1 pair with 1 byte.\n")
-    expect run_command("greeter.asm -n 0").stdout.contains("\nNot shown: 2 pairs with 2 bytes.\n")
-    expect run_command("-", input: "func main\nret").stdout.ends_with("\nNothing was wasted.\n")
-  })
-}
-
-const two_buffers = """
-  buffer small 2
-  buffer large 6
-  buffer unused 1
-  func main
-  top: mov r1, small + 1
-      beq r2, 0, write
-      mov r1, large - 2 + r2
-  write: store1 [r1], 1
-      store1 [r1], 2
-      add r2, r2, 2
-      ble r2, 4, top
-      ret
-  """
-
-test "a pair's buffers are listed worst first, with the ranges that were asked for" with scenarios {
-  expected = """
-    #1  3 dead bytes, 100.0% of the waste
-      written by       main:8
-      overwritten by   main:9
-      in large         [#.#...] 2 bytes
-                       at 0 and 1 more
-      in small         [.#] 1 byte
-                       at 1
-    """
-  with_tool(() => {
-    shown = run_command("- --ranges 1", input: two_buffers).stdout
-    expect shown.contains(expected) and not shown.contains("unused")
-    expect run_command("- --top 0", input: two_buffers).stdout.contains("at 0, 2\n")
-    expect run_command("- --ranges 0", input: two_buffers).exit_code == 2
-  })
-}
-
-test "a pair's buffers that tie are listed as they were declared" with scenarios {
-  tied = """
-    buffer early 1
-    buffer late 1
-    func main
-        mov r1, late
-    top: store1 [r1], 1
-        store1 [r1], 2
-        sub r1, r1, late - early
-        bge r1, early, top
-        ret
-    """
-  with_tool(() => {
-    rows = squeezed(run_command("- --max-steps 99", input: tied).stdout)
-    expect rows.filter(row => row.starts_with("in "))
-      == ["in early [#] 1 byte", "in late [#] 1 byte"]
-  })
-}
-
-test "an endless program can be stopped, and is reported on" with scenarios {
-  with_tool(() => {
-    stopped = run_command("- --max-steps 1001", input: "func main\ntop: jmp top")
-    expect stopped.exit_code == 0
-      and stopped.stdout.starts_with("Stopped after 1,001 instructions.")
-    expect run_command("greeter.asm --max-steps 0").stdout.starts_with("Stopped after 0 ")
-    expect run_command("greeter.asm --max-steps 6 -q").stdout == greeter_report
-  })
-}
-
-test "a fault exits with 1, after a report on the run so far" with scenarios {
-  with_tool(() => {
-    faulted = run_command("-", input: "func main\nmov r1, 1\ndiv r1, r1, 0\nret")
-    expect faulted.exit_code == 1
-      and faulted.stderr == "wasted: fault at main:3: division by zero\n"
-    expect faulted.stdout.starts_with("Faulted after 1 instruction.")
-  })
-}
-
-test "a program that can't be read or assembled exits with 2" with scenarios {
-  with_tool(() => {
-    expect run_command("x")
-      == CommandResult { exit_code: 2, stderr: "wasted: \"x\": no such file or folder\n" }
-    expect run_command("-", input: [0xff])
-      == CommandResult { exit_code: 2, stderr: "wasted: -: the text isn't UTF-8\n" }
-    expect run_command("-", input: "func main\n  nop")
-      == CommandResult { exit_code: 2, stderr: "wasted: -:2:3: nop isn't an instruction\n" }
-    expect run_command("greeter.asm --max-steps -1").exit_code == 2
-  })
-}
-
-test "a reader that goes away ends the tool with 141" with scenarios {
-  with_tool(() => {
-    process = start_command("greeter.asm")
-    process.close_output()
-    expect process.wait_for_exit(1m) == 141
-  })
-}
-
-test "a signal while the program is being read ends the tool with no report" with scenarios {
-  (signal, exit_code) = each((unix.SignalKind.int, 130), (unix.SignalKind.term, 143))
-  with_tool(() => {
-    process = start_command("-")
-    process.type_text(greeter)
-    expect process.wait_for_exit(1s) is none
-    process.signal(signal)
-    expect process.wait_for_exit(1s) == exit_code and process.stdout() == ""
-  })
-}
-
-type Top = Int where 0 <= it <= 12
-type Ranges = Int where 1 <= it <= 4
-
-test "a generated program gets the plain profiler's report" (
-  sample: Sample,
-  top: Top,
-  ranges: Ranges,
-) with scenarios {
-  outcome = model.profile(sample.lines(), 400)
-  with_tool(() => {
-    ran = run_command("- -q --top {top} --ranges {ranges} --max-steps 400", input: sample.source())
-    expect squeezed(ran.stdout) == squeezed(model_report.text(outcome, top, ranges))
-    if outcome.ending is :faulted(fault) {
-      expect ran.exit_code == 1 and ran.stderr == "wasted: {fault}\n"
-    } else {
-      expect ran.exit_code == 0 and ran.stderr == ""
-    }
-  })
-}
+pub type Top = Int where 0 <= it <= 12
+pub type Ranges = Int where 1 <= it <= 4
 
 fn stopped_for_records(limit: Str, stdout: Str) -> CommandResult {
   stderr = "wasted: the run passed its limit of {limit}; --max-records raises it\n"
@@ -899,32 +763,6 @@ test "grouping changes only the ranked entries, however the run ends" (
   })
 }
 
-const frames: [u8] = embed "../examples/frames.asm"
-const frames_report: [u8] = embed "../test/expected/frames.txt"
-const particles: [u8] = embed "../examples/particles.asm"
-const particles_report: [u8] = embed "../test/expected/particles.txt"
-
-// The totals were worked out by hand. In frames.asm, 60 * 2,304 bytes are dead, and 59 * 768 and
-// 59 * 16 are silent. In particles.asm, 20 * 99 * 8 are silent, and 19 * 100 * 4 are of each kind.
-test "the examples" with scenarios {
-  with_tool(() => {
-    // The limit is above what they need, and ends any damaged copy that would loop forever.
-    expect run_command("- --max-steps 250000", input: frames).stdout.bytes == frames_report
-    expect run_command("- --max-steps 250000", input: particles).stdout.bytes == particles_report
-  })
-}
-
-const packet_loop: [u8] = embed "../examples/packet.asm"
-const packet_loop_report: [u8] = embed "../test/expected/packet.txt"
-
-// 100 * 32 bytes are dead, and 99 * 16 are silent.
-test "the example of groups" with scenarios {
-  with_tool(() => {
-    expect run_command("- --by calls --max-steps 5000", input: packet_loop).stdout.bytes
-      == packet_loop_report
-  })
-}
-
 const cleared_table = """
   buffer table 4096
   func main
@@ -1399,16 +1237,6 @@ test "--unread counts every unread byte, or counts none and says so" (sample: Sa
   })
 }
 
-const table_example: [u8] = embed "../examples/table.asm"
-const table_example_report: [u8] = embed "../test/expected/table.txt"
-
-test "the example of unread bytes" with scenarios {
-  with_tool(() => {
-    expect run_command("- --unread --max-steps 5000", input: table_example).stdout.bytes
-      == table_example_report
-  })
-}
-
 // Only `product` leads to the dead store. Its call of `operands` folds back to the one under `sum`.
 const evaluator = """
   buffer cell 8
@@ -1539,47 +1367,6 @@ test "a run that faults doesn't call dead what its program was about to read" wi
     expect faulted.stdout == expected + unfinished
     expect faulted.exit_code == 1
       and faulted.stderr == "wasted: fault at main:4: division by zero\n"
-  })
-}
-
-fn stray(address: Str) -> Text {
-  """
-    buffer a 8
-    buffer b 8
-    device console 1
-    func main
-        mov r3, b
-        shr r3, r3, 43
-        store1 [console], r3 + '0'
-        store4 [a], -1
-        load4 r1, [a]
-        store1 [b], 5
-        store1 [{address}], 7
-        load1 r2, [b]
-        ret
-    """
-}
-
-test "an index of about 2^32 faults, and names its own buffer" with scenarios {
-  (address, offset) = each(("a + r1 + 1", 4_294_967_296), ("a + r1", 4_294_967_295))
-  stdout = """
-    2
-
-    Faulted after 6 instructions.
-
-    Bytes
-      stored in buffers  5
-        dead             0  0.0%  overwritten before being read
-        silent           0  0.0%  the value was already there
-      sent to devices    1        never waste
-
-    Nothing was wasted.
-
-    """
-  reason = "an access of 1 byte at offset {offset} doesn't fit in a, which has 8 bytes"
-  with_tool(() => {
-    expect run_command("-", input: stray(address))
-      == CommandResult { exit_code: 1, stdout, stderr: "wasted: fault at main:11: {reason}\n" }
   })
 }
 
