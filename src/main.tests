@@ -2,6 +2,20 @@
 // file of them for each feature.
 import server/scenarios { CommandResult }
 
+pub fn with_tool(scene: fn()) {
+  scenarios.run(main, autostart: false, files: [("greeter.asm", greeter)], scene)
+}
+
+// Generated values for --top and --ranges.
+pub type Top = Int where 0 <= it <= 12
+pub type Ranges = Int where 1 <= it <= 4
+
+pub fn stopped_for_records(limit: Str, stdout: Str) -> CommandResult {
+  stderr = "wasted: the run passed its limit of {limit}; --max-records raises it\n"
+  CommandResult { exit_code: 4, stdout, stderr }
+}
+
+// Prints "i", and wastes one byte of each kind.
 pub const greeter = """
   device console 1
   buffer letter 1
@@ -45,18 +59,7 @@ pub const greeter_report = """
 
   """
 
-pub fn with_tool(scene: fn()) {
-  scenarios.run(main, autostart: false, files: [("greeter.asm", greeter)], scene)
-}
-
-pub type Top = Int where 0 <= it <= 12
-pub type Ranges = Int where 1 <= it <= 4
-
-pub fn stopped_for_records(limit: Str, stdout: Str) -> CommandResult {
-  stderr = "wasted: the run passed its limit of {limit}; --max-records raises it\n"
-  CommandResult { exit_code: 4, stdout, stderr }
-}
-
+// Forty functions that each call the next twice, and so pass any limit on records.
 pub fn forty() -> Text {
   var source = "buffer cell 8\nfunc main\n call f1\n ret\n"
   for i in 1..40 {
@@ -66,6 +69,7 @@ pub fn forty() -> Text {
   source + "func f40\n store8 [cell], 1\n ret\n"
 }
 
+// Clears 4,096 bytes, and reads only the first 64.
 pub const cleared_table = """
   buffer table 4096
   func main

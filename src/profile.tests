@@ -6,7 +6,7 @@ import ./machine { Machine }
 import ./model as plain
 import ./ranking
 import ./report
-import ./samples { Sample }
+import ./samples { Sample, step_limit }
 
 type Offset = Int where 0 <= it <= 2
 type Bit = Int where 0 <= it <= 1
@@ -97,9 +97,9 @@ test "waste is charged to the call paths that a plain model names" (bodies: [Bod
 }
 
 test "a program with loops, recursion and faults runs as the plain profiler says" (sample: Sample) {
-  expected = plain.profile(sample.lines(), 400)
+  expected = plain.profile(sample.lines(), step_limit)
   var run = Machine(assembler.assemble(sample.source()))
-  run.run(400)
+  run.run(step_limit)
   expect run.steps == expected.steps and run.take_printed() == expected.printed
   expect run.records() == expected.records.size
   expect run.memory.buffer_bytes_stored == expected.stored

@@ -1,5 +1,8 @@
 // Generated programs, with loops, recursion, a stack, preset data, a device and faults.
 
+// A generated program may never end, so tests stop it after this many instructions.
+pub const step_limit = 400
+
 // Accesses stay within `span` bytes of `first`, so that they often overlap. Those to `wide` are
 // around the end of its first page.
 pub table Area | size: Int | first: Int | span: Int {

@@ -3,6 +3,25 @@ import unix
 import server/scenarios { CommandResult, run_command, start_command }
 import ../main { greeter, greeter_report, with_tool }
 
+// Prints the number of b's region, and then stores at this address, with 2^32 - 1 in r1.
+fn stray(address: Str) -> Text {
+  """
+    buffer a 8
+    buffer b 8
+    device console 1
+    func main
+        mov r3, b
+        shr r3, r3, 43
+        store1 [console], r3 + '0'
+        store4 [a], -1
+        load4 r1, [a]
+        store1 [b], 5
+        store1 [{address}], 7
+        load1 r2, [b]
+        ret
+    """
+}
+
 test "an endless program can be stopped, and is reported on" with scenarios {
   with_tool(() => {
     stopped = run_command("- --max-steps 1001", input: "func main\ntop: jmp top")
@@ -20,24 +39,6 @@ test "a fault exits with 1, after a report on the run so far" with scenarios {
       and faulted.stderr == "wasted: fault at main:3: division by zero\n"
     expect faulted.stdout.starts_with("Faulted after 1 instruction.")
   })
-}
-
-fn stray(address: Str) -> Text {
-  """
-    buffer a 8
-    buffer b 8
-    device console 1
-    func main
-        mov r3, b
-        shr r3, r3, 43
-        store1 [console], r3 + '0'
-        store4 [a], -1
-        load4 r1, [a]
-        store1 [b], 5
-        store1 [{address}], 7
-        load1 r2, [b]
-        ret
-    """
 }
 
 test "an index of about 2^32 faults, and names its own buffer" with scenarios {

@@ -3,7 +3,7 @@ import server/scenarios { CommandResult, run_command }
 import ../main { Ranges, Top, forty, stopped_for_records, with_tool }
 import ../model
 import ../model_report { Grouping, squeezed }
-import ../samples { Sample }
+import ../samples { Sample, step_limit }
 
 const packet = """
   buffer packet 48
@@ -35,6 +35,15 @@ const packet = """
       load8 r1, [packet + 24]
       ret
   """
+
+// Leaves out the ranked entries and their "Not shown" line.
+fn without_entries(ran: CommandResult) -> CommandResult {
+  kept = ran.stdout.split_text("\n\n").filter(section => {
+    not (section.contains("% of the waste") or section.starts_with("Not shown: "))
+  })
+
+  CommandResult { ..ran, stdout: kept.join("\n\n") }
+}
 
 test "--by calls groups the stores of one call, and lists their lines" with scenarios {
   expected = """
@@ -379,20 +388,12 @@ test "a generated program gets the plain profiler's groups" (
   ranges: Ranges,
   grouping: Grouping,
 ) with scenarios {
-  expected = model_report.text(model.profile(sample.lines(), 400), top, ranges, grouping)
+  expected = model_report.text(model.profile(sample.lines(), step_limit), top, ranges, grouping)
   with_tool(() => {
     options = "--top {top} --ranges {ranges} {grouping.options()}"
-    ran = run_command("- -q --max-steps 400 {options}", input: sample.source())
+    ran = run_command("- -q --max-steps {step_limit} {options}", input: sample.source())
     expect squeezed(ran.stdout) == squeezed(expected)
   })
-}
-
-fn without_entries(ran: CommandResult) -> CommandResult {
-  kept = ran.stdout.split_text("\n\n").filter(section => {
-    not (section.contains("% of the waste") or section.starts_with("Not shown: "))
-  })
-
-  CommandResult { ..ran, stdout: kept.join("\n\n") }
 }
 
 test "grouping changes only the ranked entries, however the run ends" (
@@ -401,7 +402,7 @@ test "grouping changes only the ranked entries, however the run ends" (
   grouping: Grouping,
 ) with scenarios {
   with_tool(() => {
-    command = "- --max-steps 400 --max-records {limit}"
+    command = "- --max-steps {step_limit} --max-records {limit}"
     grouped = run_command("{command} {grouping.options()}", input: sample.source())
     expect without_entries(grouped) == without_entries(run_command(command, input: sample.source()))
   })

@@ -2,7 +2,7 @@
 import server/scenarios { CommandResult, run_command }
 import ../main { forty, stopped_for_records, with_tool }
 import ../model
-import ../samples { Sample }
+import ../samples { Sample, step_limit }
 
 test "forty functions that each call the next twice are stopped, and reported on" with scenarios {
   expected = """
@@ -220,15 +220,16 @@ test "a generated program stops at the record that the plain profiler does" (
   sample: Sample,
   choice: u8,
 ) with scenarios {
-  limit = Int(choice) % (model.profile(sample.lines(), 400).records.size + 1)
-  outcome = model.profile(sample.lines(), 400, limit)
+  limit = Int(choice) % (model.profile(sample.lines(), step_limit).records.size + 1)
+  outcome = model.profile(sample.lines(), step_limit, limit)
   with_tool(() => {
-    limited = run_command("- --max-steps 400 --max-records {limit}", input: sample.source())
+    limited =
+      run_command("- --max-steps {step_limit} --max-records {limit}", input: sample.source())
     if outcome.ending is :too_many_records {
       by_steps = run_command("- --max-steps {outcome.steps}", input: sample.source())
       expect limited == stopped_for_records(model.counted(limit, "record"), by_steps.stdout)
     } else {
-      expect limited == run_command("- --max-steps 400", input: sample.source())
+      expect limited == run_command("- --max-steps {step_limit}", input: sample.source())
     }
   })
 }

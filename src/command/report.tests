@@ -3,7 +3,7 @@ import server/scenarios { CommandResult, run_command }
 import ../main { Ranges, Top, greeter, greeter_report, with_tool }
 import ../model
 import ../model_report { squeezed }
-import ../samples { Sample }
+import ../samples { Sample, step_limit }
 
 test "the report follows what the program prints" with scenarios {
   with_tool(() => {
@@ -22,22 +22,21 @@ test "the pairs below the top are added up" with scenarios {
   })
 }
 
-const two_buffers = """
-  buffer small 2
-  buffer large 6
-  buffer unused 1
-  func main
-  top: mov r1, small + 1
-      beq r2, 0, write
-      mov r1, large - 2 + r2
-  write: store1 [r1], 1
-      store1 [r1], 2
-      add r2, r2, 2
-      ble r2, 4, top
-      ret
-  """
-
 test "a pair's buffers are listed worst first, with the ranges that were asked for" with scenarios {
+  two_buffers = """
+    buffer small 2
+    buffer large 6
+    buffer unused 1
+    func main
+    top: mov r1, small + 1
+        beq r2, 0, write
+        mov r1, large - 2 + r2
+    write: store1 [r1], 1
+        store1 [r1], 2
+        add r2, r2, 2
+        ble r2, 4, top
+        ret
+    """
   expected = """
     #1  3 dead bytes, 100.0% of the waste
       written by       main:8
@@ -79,9 +78,10 @@ test "a generated program gets the plain profiler's report" (
   top: Top,
   ranges: Ranges,
 ) with scenarios {
-  outcome = model.profile(sample.lines(), 400)
+  outcome = model.profile(sample.lines(), step_limit)
   with_tool(() => {
-    ran = run_command("- -q --top {top} --ranges {ranges} --max-steps 400", input: sample.source())
+    command = "- -q --top {top} --ranges {ranges} --max-steps {step_limit}"
+    ran = run_command(command, input: sample.source())
     expect squeezed(ran.stdout) == squeezed(model_report.text(outcome, top, ranges))
     if outcome.ending is :faulted(fault) {
       expect ran.exit_code == 1 and ran.stderr == "wasted: {fault}\n"

@@ -3,7 +3,16 @@ import server/scenarios { CommandResult, run_command }
 import ../main { Ranges, Top, cleared_table, greeter_report, with_tool }
 import ../model
 import ../model_report { Grouping, squeezed }
-import ../samples { Sample }
+import ../samples { Sample, step_limit }
+
+// Lists the ranked entries without their ranks and percentages.
+fn entries(report: Str) -> List<Text> {
+  report.split_text("\n\n").filter_map(section => {
+    (heading, rest) = section.cut_text("% of the waste")
+    rows = try rest
+    some("{try heading.cut_last(',').0.cut(' ').1}{rows}")
+  })
+}
 
 test "a table's unread bytes are dead only with --unread" with scenarios {
   expected = """
@@ -294,9 +303,9 @@ test "a generated program gets the plain profiler's unread bytes" (
   ranges: Ranges,
   grouping: Grouping,
 ) with scenarios {
-  outcome = model.profile(sample.lines(), 400, with_unread: true)
+  outcome = model.profile(sample.lines(), step_limit, with_unread: true)
   with_tool(() => {
-    command = "- -q --unread --max-steps 400 --top {top} --ranges {ranges}"
+    command = "- -q --unread --max-steps {step_limit} --top {top} --ranges {ranges}"
     pairs = run_command(command, input: sample.source())
     expect squeezed(pairs.stdout) == squeezed(model_report.text(outcome, top, ranges))
     groups = run_command("{command} {grouping.options()}", input: sample.source())
@@ -304,18 +313,9 @@ test "a generated program gets the plain profiler's unread bytes" (
   })
 }
 
-// Lists the ranked entries without their ranks and percentages.
-fn entries(report: Str) -> List<Text> {
-  report.split_text("\n\n").filter_map(section => {
-    (heading, rest) = section.cut_text("% of the waste")
-    rows = try rest
-    some("{try heading.cut_last(',').0.cut(' ').1}{rows}")
-  })
-}
-
 test "--unread only adds pairs, however the run ends" (sample: Sample, limit: u8) with scenarios {
   with_tool(() => {
-    command = "- --top 9999 --max-steps 400 --max-records {limit}"
+    command = "- --top 9999 --max-steps {step_limit} --max-records {limit}"
     without = run_command(command, input: sample.source())
     ran = run_command("{command} --unread", input: sample.source())
     expect entries(ran.stdout).filter(entry => not entry.contains("(end of run)"))

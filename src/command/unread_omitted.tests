@@ -3,15 +3,22 @@ import server/scenarios { CommandResult, run_command }
 import ../main { cleared_table, with_tool }
 import ../model
 import ../model_report { Grouping, squeezed }
-import ../samples { Sample }
+import ../samples { Sample, step_limit }
 
 const unfinished = "Unread bytes weren't counted, since the program didn't finish.\n"
 
 const too_many_pairs =
   "Unread bytes weren't counted, since they'd add more pairs than --max-records.\n"
 
+const two_stores = "buffer b 8\nfunc main\nstore4 [b], 1\nstore4 [b + 4], 2\nret"
+
 fn with_last_line(ran: CommandResult, line: Str) -> CommandResult {
   CommandResult { ..ran, stdout: ran.stdout + line }
+}
+
+fn dead_total(report: Str) -> Int? {
+  row = try squeezed(report).first_where(line => line.starts_with("dead "))
+  (try row.words().get(1)).replace(",", "").to_int()
 }
 
 // After 1,539 instructions the table is clear, and the program is about to read its first 64 bytes.
@@ -51,9 +58,8 @@ test "a program that ends at the last step that's allowed counts its unread byte
   })
 }
 
-const divide = "buffer b 8\nfunc main\nstore8 [b], 5\ndiv r1, r1, 0\nload8 r1, [b]\nret"
-
 test "a run that faults doesn't call dead what its program was about to read" with scenarios {
+  divide = "buffer b 8\nfunc main\nstore8 [b], 5\ndiv r1, r1, 0\nload8 r1, [b]\nret"
   expected = """
     Faulted after 1 instruction.
 
@@ -142,8 +148,6 @@ test "unread bytes make no records" with scenarios {
       == CommandResult { stdout: uncounted }
   })
 }
-
-const two_stores = "buffer b 8\nfunc main\nstore4 [b], 1\nstore4 [b + 4], 2\nret"
 
 test "unread bytes aren't counted if they'd add too many pairs, even to one group" with scenarios {
   expected = """
@@ -234,16 +238,11 @@ test "--max-records bounds the pairs that --unread adds, and only its own count"
   })
 }
 
-fn dead_total(report: Str) -> Int? {
-  row = try squeezed(report).first_where(line => line.starts_with("dead "))
-  (try row.words().get(1)).replace(",", "").to_int()
-}
-
 test "--unread counts every unread byte, or counts none and says so" (sample: Sample, limit: u8)
     with scenarios {
-  outcome = model.profile(sample.lines(), 400, limit, with_unread: true)
+  outcome = model.profile(sample.lines(), step_limit, limit, with_unread: true)
   with_tool(() => {
-    command = "- -q --max-steps 400 --max-records {limit}"
+    command = "- -q --max-steps {step_limit} --max-records {limit}"
     without = run_command(command, input: sample.source()).stdout
     ran = run_command("{command} --unread", input: sample.source()).stdout
     if ran.strip_prefix(without) is some(rest) and rest != "" {
