@@ -1,6 +1,6 @@
 // How the command ends after --max-steps, a fault, bad input, a closed pipe or a signal.
 import unix
-import server/scenarios { CommandResult, run_command, start_command }
+import server/scenarios { CommandResult, run_command, start_command, write_file }
 import ../main { greeter, greeter_report, with_tool }
 
 // Prints the number of b's region, and then stores at this address, with 2^32 - 1 in r1.
@@ -73,6 +73,14 @@ test "a program that can't be read or assembled exits with 2" with scenarios {
     expect run_command("-", input: "func main\n  nop")
       == CommandResult { exit_code: 2, stderr: "wasted: -:2:3: nop isn't an instruction\n" }
     expect run_command("greeter.asm --max-steps -1").exit_code == 2
+  })
+}
+
+test "only the first mistake is reported, with its file's name" with scenarios {
+  stderr = "wasted: typo.asm:3:13: cel isn't declared above\n"
+  with_tool(() => {
+    write_file("typo.asm", "buffer cell 4\nfunc main\n    store4 [cel], 1\n    nop\n    ret\n")
+    expect run_command("--unread typo.asm") == CommandResult { exit_code: 2, stderr }
   })
 }
 

@@ -201,6 +201,92 @@ test "--depth 1 groups by the two stores, and keeps kinds and initial values apa
   })
 }
 
+test "--depth 1 groups a store in main with itself in a nested main" with scenarios {
+  source = """
+    buffer cell 2
+    func main
+        store1 [cell], 1
+        store1 [cell], 2
+        call twice
+        load2 r2, [cell]
+        add r1, r1, 1
+        bge r1, 3, done
+        call main
+    done:
+        ret
+    func twice
+        store1 [cell + 1], 1
+        store1 [cell + 1], 2
+        ret
+    """
+  one_step = """
+    Finished after 32 instructions.
+
+    Bytes
+      stored in buffers  12
+        dead              6  50.0%  overwritten before being read
+        silent            0   0.0%  the value was already there
+      sent to devices     0         never waste
+
+    #1  3 dead bytes, 50.0% of the waste, from 2 pairs
+      written by       main:3
+      overwritten by   main:4
+      in cell          [#.] 3 bytes
+                       at 0
+
+    #2  3 dead bytes, 50.0% of the waste, from 2 pairs
+      written by       twice:13
+      overwritten by   twice:14
+      in cell          [.#] 3 bytes
+                       at 1
+
+    Buffer cell, 2 bytes
+      dead             [##] 6 bytes
+                       at 0-1
+
+    A picture spans its buffer: # all these bytes had waste, + some did, . none did.
+
+    """
+  two_steps = """
+    Finished after 32 instructions.
+
+    Bytes
+      stored in buffers  12
+        dead              6  50.0%  overwritten before being read
+        silent            0   0.0%  the value was already there
+      sent to devices     0         never waste
+
+    #1  3 dead bytes, 50.0% of the waste, from 2 pairs
+      written by       main:5 > twice:13
+      overwritten by   main:5 > twice:14
+      in cell          [.#] 3 bytes
+                       at 1
+
+    #2  2 dead bytes, 33.3% of the waste, from 1 pair
+      written by       main:9 > main:3
+      overwritten by   main:9 > main:4
+      in cell          [#.] 2 bytes
+                       at 0
+
+    #3  1 dead byte, 16.7% of the waste, from 1 pair
+      written by       main:3
+      overwritten by   main:4
+      in cell          [#.] 1 byte
+                       at 0
+
+    Buffer cell, 2 bytes
+      dead             [##] 6 bytes
+                       at 0-1
+
+    A picture spans its buffer: # all these bytes had waste, + some did, . none did.
+
+    """
+  with_tool(() => {
+    expect run_command("--depth 1 -", input: source) == CommandResult { stdout: one_step }
+    expect run_command("--depth 2 -", input: source) == CommandResult { stdout: two_steps }
+  })
+}
+
 test "of two groups that tie, the one that wasted a byte earlier is first" with scenarios {
   tie = """
     buffer a 4

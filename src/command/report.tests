@@ -73,6 +73,98 @@ test "a pair's buffers that tie are listed as they were declared" with scenarios
   })
 }
 
+test "one field of many records counts as one range" with scenarios {
+  source = """
+    buffer items 64
+    device console 1
+    func main
+        store1 [console], 'x'
+    next:
+        store4 [items + r1 + 8], 0
+        store4 [items + r1 + 8], 1
+        add r1, r1, 16
+        blt r1, 48, next
+        store2 [items + 62], 0
+        store2 [items + 62], 1
+        ret
+    """
+  stdout = """
+    Finished after 16 instructions.
+
+    Bytes
+      stored in buffers  28
+        dead             14  50.0%  overwritten before being read
+        silent            0   0.0%  the value was already there
+      sent to devices     1         never waste
+
+    #1  12 dead bytes, 85.7% of the waste
+      written by       main:6
+      overwritten by   main:7
+      in items         [....##......##......##..........] 12 bytes
+                       at 8-11 (3 times, 16 apart)
+
+    #2  2 dead bytes, 14.3% of the waste
+      written by       main:10
+      overwritten by   main:11
+      in items         [...............................#] 2 bytes
+                       at 62-63
+
+    Buffer items, 64 bytes
+      dead             [....##......##......##.........#] 14 bytes
+                       at 8-11 (3 times, 16 apart) and 2 more
+
+    A picture spans its buffer: # all these bytes had waste, + some did, . none did.
+
+    """
+  with_tool(() => {
+    expect run_command("-q --ranges 1 -", input: source) == CommandResult { stdout }
+  })
+}
+
+test "two paths that cause both kinds of waste are ranked twice" with scenarios {
+  source = """
+    buffer word 4
+    func main
+        store4 [word], 5
+        load2 r1, [word]
+        store4 [word], 5
+        ret
+    """
+  stdout = """
+    Finished after 4 instructions.
+
+    Bytes
+      stored in buffers  8
+        dead             2  25.0%  overwritten before being read
+        silent           2  25.0%  the value was already there
+      sent to devices    0         never waste
+
+    #1  2 silent bytes, 50.0% of the waste
+      already set by   main:3
+      stored again by  main:5
+      in word          [##..] 2 bytes
+                       at 0-1
+
+    #2  2 dead bytes, 50.0% of the waste
+      written by       main:3
+      overwritten by   main:5
+      in word          [..##] 2 bytes
+                       at 2-3
+
+    Buffer word, 4 bytes
+      dead             [..##] 2 bytes
+                       at 2-3
+      silent           [##..] 2 bytes
+                       at 0-1
+
+    A picture spans its buffer: # all these bytes had waste, + some did, . none did.
+
+    """
+  with_tool(() => {
+    expect run_command("-", input: source) == CommandResult { stdout }
+  })
+}
+
 test "a generated program gets the plain profiler's report" (
   sample: Sample,
   top: Top,

@@ -204,6 +204,64 @@ test "in a tie, unread bytes come last, by buffer and then by offset" with scena
   })
 }
 
+test "one store can be paired with the initial value and with the end of the run" with scenarios {
+  (options, pairs, silent_path, dead_path) = each(
+    ("", "", "main:6 > set:13", "main:8 > set:13"),
+    ("--by functions --depth 1", ", from 1 pair", "set:13", "set:13"),
+  )
+  source = """
+    data mode 7, 7
+    buffer out 2
+    device port 2
+    func main
+        mov r1, mode
+        call set
+        mov r1, out
+        call set
+        mov r1, port
+        call set
+        ret
+    func set
+        store2 [r1], 0x0707
+        ret
+    """
+  stdout = """
+    Finished after 13 instructions.
+
+    Bytes
+      stored in buffers  4
+        dead             2  50.0%  overwritten before being read
+        silent           2  50.0%  the value was already there
+      sent to devices    2         never waste
+
+    #1  2 silent bytes, 50.0% of the waste{pairs}
+      already set by   (initial value)
+      stored again by  {silent_path}
+      in mode          [##] 2 bytes
+                       at 0-1
+
+    #2  2 dead bytes, 50.0% of the waste{pairs}
+      written by       {dead_path}
+      overwritten by   (end of run)
+      in out           [##] 2 bytes
+                       at 0-1
+
+    Buffer mode, 2 bytes
+      silent           [##] 2 bytes
+                       at 0-1
+
+    Buffer out, 2 bytes
+      dead             [##] 2 bytes
+                       at 0-1
+
+    A picture spans its buffer: # all these bytes had waste, + some did, . none did.
+
+    """
+  with_tool(() => {
+    expect run_command("--unread {options} -", input: source) == CommandResult { stdout }
+  })
+}
+
 test "grouping leaves the end of the run as it is" with scenarios {
   source = """
     buffer left 24

@@ -202,6 +202,36 @@ test "unread bytes may add just as many pairs as --max-records" with scenarios {
   })
 }
 
+test "a fault is the reason that's given, even with too many unread pairs" with scenarios {
+  source = """
+    buffer a 8
+    buffer b 8
+    func main
+        store4 [b], 1
+        store4 [b + 4], 2
+        load2 r1, [b - 1]
+        ret
+    """
+  stdout = """
+    Faulted after 2 instructions.
+
+    Bytes
+      stored in buffers  8
+        dead             0  0.0%  overwritten before being read
+        silent           0  0.0%  the value was already there
+      sent to devices    0        never waste
+
+    Nothing was wasted.
+    Unread bytes weren't counted, since the program didn't finish.
+
+    """
+  reason = "an access of 2 bytes at offset -1 doesn't fit in b, which has 8 bytes"
+  with_tool(() => {
+    expect run_command("--unread --max-records 1 -", input: source)
+      == CommandResult { exit_code: 1, stdout, stderr: "wasted: fault at main:6: {reason}\n" }
+  })
+}
+
 type Slot = Int where 0 <= it <= 7
 type Touch = store(Slot) | load(Slot)
 
