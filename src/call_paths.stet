@@ -312,7 +312,6 @@ pub fn CallPaths.describe(self, path: PathId, line: Int) -> Text {
 }
 
 pub fn CallPaths.describe_writer(self, writer: Writer) -> Text {
-  if writer == no_writer { return "(initial value)" }
   (path, line) = @store_of(writer)
   @describe(path, line)
 }

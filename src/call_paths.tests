@@ -25,7 +25,6 @@ test "one store has a writer for each path that reaches it" {
   expect paths.store_text(relayed, 0) == "main:2 > relay:11 > leaf:21"
   expect paths.store_text(relayed, 1) == "main:2 > relay:11 > leaf:22"
   expect paths.store_text(direct, 0) == "main:3 > leaf:21"
-  expect paths.describe_writer(no_writer) == "(initial value)"
   expect paths.enter(root, 1, leaf) == direct
 }
 

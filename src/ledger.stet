@@ -1,5 +1,6 @@
 // Totals wasted bytes by the pair of writers involved, and remembers where in memory they were.
-import ./cell { Waste, Writer }
+import ./cell { Waste }
+import ./sides { Side }
 
 pub const page_size = 512
 pub const max_pages = 1 << 19
@@ -10,7 +11,7 @@ pub type Position = Int where 0 <= it <= ram_size
 
 // `later` stored over `earlier`'s bytes. If they're dead it was `earlier`'s store that was wasted,
 // and if they're silent it was `later`'s.
-pub data Pair { waste: Waste, earlier: Writer, later: Writer }
+pub data Pair { waste: Waste, earlier: Side, later: Side }
 
 pub type ByteCount = Int where it >= 0
 

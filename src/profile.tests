@@ -7,6 +7,11 @@ import ./model as plain
 import ./ranking
 import ./report
 import ./samples { Sample, step_limit }
+import ./sides { Side }
+
+fn side_text(run: Machine, side: Side) -> Text {
+  sides.describe(side, writer => run.paths.describe_writer(writer))
+}
 
 type Offset = Int where 0 <= it <= 2
 type Bit = Int where 0 <= it <= 1
@@ -88,8 +93,8 @@ test "waste is charged to the call paths that a plain model names" (bodies: [Bod
   ledger = run.memory.shadow.ledger
   ranked = ranking.rank(ledger.patches, Map())
   found: Charges = Map.of(ranked, entry => {
-    earlier = run.paths.describe_writer(entry.pair.earlier)
-    ((entry.pair.waste, earlier, run.paths.describe_writer(entry.pair.later)), entry.bytes)
+    earlier = side_text(run, entry.pair.earlier)
+    ((entry.pair.waste, earlier, side_text(run, entry.pair.later)), entry.bytes)
   })
 
   expect found == model.charges and found.size == ranked.size
@@ -114,8 +119,8 @@ test "a program with loops, recursion and faults runs as the plain profiler says
   }
 
   ranked = ranking.rank(run.memory.shadow.ledger.patches, Map()).map(entry => {
-    earlier = run.paths.describe_writer(entry.pair.earlier)
-    later = run.paths.describe_writer(entry.pair.later)
+    earlier = side_text(run, entry.pair.earlier)
+    later = side_text(run, entry.pair.later)
     ((Text(entry.pair.waste.name), earlier, later), Int(entry.bytes))
   })
 

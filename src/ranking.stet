@@ -2,7 +2,8 @@
 import ./cell { Waste, Writer }
 import ./ledger { ByteCount, Pair, Patch, bytes_of_kind, bytes_of_pair }
 import ./shadow { Shadow }
-import ./unread { Counts, end_of_run, pair_of }
+import ./sides { Side, end_of_run, initial_value }
+import ./unread { Counts, pair_of }
 
 pub data Ranked { pair: Pair, bytes: ByteCount }
 
@@ -94,7 +95,16 @@ fn totals_by_pair(patches: [Patch]) -> Map<Pair, ByteCount> {
 pub data Group { leaders: Pair, bytes: ByteCount, pair_count: Int }
 
 pub fn leaders_of(pair: Pair, leader: fn(Writer) -> Writer) -> Pair {
-  Pair { waste: pair.waste, earlier: leader(pair.earlier), later: leader(pair.later) }
+  Pair {
+    waste: pair.waste,
+    earlier: side_leader(pair.earlier, leader),
+    later: side_leader(pair.later, leader),
+  }
+}
+
+// A side that isn't a store has no path to shorten, so it leads itself.
+fn side_leader(side: Side, leader: fn(Writer) -> Writer) -> Side {
+  if sides.writer_of(side) is some(writer) { leader(writer) } else { side }
 }
 
 // The most wasteful group is first. Of two that tie, the one that wasted a byte earlier is first.
@@ -137,8 +147,12 @@ pub fn rank_groups(patches: [Patch], unread: Counts, leader: fn(Writer) -> Write
 
 spec fn is_member(pair: Pair, leader: fn(Writer) -> Writer, leaders: Pair) -> Bool {
   pair.waste == leaders.waste
-    and leader(pair.earlier) == leaders.earlier
-    and leader(pair.later) == leaders.later
+    and is_led_by(pair.earlier, leader, leaders.earlier)
+    and is_led_by(pair.later, leader, leaders.later)
+}
+
+spec fn is_led_by(side: Side, leader: fn(Writer) -> Writer, first: Side) -> Bool {
+  first == if initial_value < side < end_of_run { leader(side) } else { side }
 }
 
 spec fn has_member(
@@ -187,6 +201,10 @@ fn totals_by_group(
 
   var totals = Map<Pair, Total>(), counted = Set<Pair>()
   for done, patch in patches {
+    invariant every key: Pair {
+      totals.has(key) == any earlier in patches[..done] { is_member(earlier.pair, leader, key) }
+    }
+
     invariant every key: Pair {
       (totals.get(key)?.bytes else 0) == bytes_of_group(patches[..done], leader, key)
     }

@@ -7,7 +7,8 @@ import ./machine { Machine }
 import ./memory { BadAccess, Region }
 import ./ranking
 import ./short_paths { ShortPaths, Shortening }
-import ./unread { Counts, end_of_run }
+import ./sides
+import ./unread { Counts }
 
 // How many pairs or groups to show, how many ranges of offsets or lines to put in each list, and
 // how many pairs unread bytes may add.
@@ -18,7 +19,6 @@ pub data Limits {
 }
 
 const label_width = 16
-const end_of_run_text = "(end of run)"
 
 // Why unread bytes weren't counted, although they were asked for.
 table Omission   | reason: Str {
@@ -106,13 +106,9 @@ fn pair_sections(run: Machine, left: Unread, limits: Limits) -> Text {
   for i, entry in shown {
     Pair { waste, earlier, later } = entry.pair
     out.add("{heading(i + 1, waste, entry.bytes, all_waste)}\n")
-    later_path = if later == end_of_run {
-      end_of_run_text
-    } else {
-      run.paths.describe_writer(later)
-    }
-
-    out.add(path_rows(waste, run.paths.describe_writer(earlier), later_path))
+    earlier_path = sides.describe(earlier, writer => run.paths.describe_writer(writer))
+    later_path = sides.describe(later, writer => run.paths.describe_writer(writer))
+    out.add(path_rows(waste, earlier_path, later_path))
     out.add("{buffer_rows(run, footprints[entry.pair])}\n")
   }
 
@@ -133,8 +129,8 @@ fn group_sections(run: Machine, left: Unread, limits: Limits, shortening: Shorte
   footprints = footprint.gather(run.memory.extents, patches, left.cells, limits.ranges, pair => {
     leaders = ranking.leaders_of(pair, writer => paths.leader(writer))
     edit lines = stores.get(leaders) else return none
-    if paths.line(pair.earlier) is some(line) { lines.earlier.add(line) }
-    if paths.line(pair.later) is some(line) { lines.later.add(line) }
+    if sides.writer_of(pair.earlier) is some(writer) { lines.earlier.add(paths.line(writer)) }
+    if sides.writer_of(pair.later) is some(writer) { lines.later.add(paths.line(writer)) }
     some(leaders)
   })
 
@@ -144,13 +140,10 @@ fn group_sections(run: Machine, left: Unread, limits: Limits, shortening: Shorte
     lines = stores[group.leaders]
     out.add(heading(i + 1, waste, group.bytes, all_waste))
     out.add(", from {counted(group.pair_count, "pair")}\n")
-    later_path = if later == end_of_run {
-      end_of_run_text
-    } else {
-      paths.describe(later, lines.later, limits.ranges)
-    }
-
-    out.add(path_rows(waste, paths.describe(earlier, lines.earlier, limits.ranges), later_path))
+    earlier_path =
+      sides.describe(earlier, leader => paths.describe(leader, lines.earlier, limits.ranges))
+    later_path = sides.describe(later, leader => paths.describe(leader, lines.later, limits.ranges))
+    out.add(path_rows(waste, earlier_path, later_path))
     out.add("{buffer_rows(run, footprints[group.leaders])}\n")
   }
 

@@ -61,5 +61,5 @@ test "the report's memory doesn't multiply its entries by their pages, for any l
   set_time_limit(120s)
   shortening = Shortening { detail, depth: if is_cut { 1 } else { none } }
   shown = report_in_little_memory(unrolled(1 << 17, stores, 1 << width_log), stores, shortening)
-  expect shown.count(end_of_run_text) == if detail is :stores { stores } else { 1 }
+  expect shown.count("(end of run)") == if detail is :stores { stores } else { 1 }
 }

@@ -1,12 +1,15 @@
 // A cell for each byte of RAM. It follows the loads and stores, and charges waste to a ledger.
 import ./cell { Cell, Waste, Writer, no_writer }
 import ./ledger { Ledger, Pair, Position, page_size }
+import ./sides { end_of_run, initial_value }
 
 pub type Shadow { pub readonly cells: List<Cell>, pub readonly ledger: Ledger }
   // A pair only has a record for a page in which it has wasted a byte.
   claim @ledger.has_no_empty_patch()
   // A store made each of them, so none can be taken for a pair that ends with the run.
-  claim every pair: Pair { pair.later != no_writer or @ledger.charged_to(pair) == 0 }
+  claim every pair: Pair {
+    initial_value < pair.later < end_of_run or @ledger.charged_to(pair) == 0
+  }
 
 pub fn Shadow.new(size: Position) -> Shadow {
   Shadow { cells: List.filled(size, cell.blank), ledger: Ledger() }

@@ -1,6 +1,6 @@
 // Shortens call paths as --by and --depth ask, and finds the writers whose paths shorten alike.
 import ./call_paths { CallPaths, PathId, ShownStep, root }
-import ./cell { Writer, no_writer }
+import ./cell { Writer }
 import ./tails { Step }
 
 // What a shortened path still tells apart.
@@ -104,23 +104,18 @@ fn repeated_functions(paths: CallPaths) -> Set<u32> {
   repeated
 }
 
-// Returns the first writer whose path shortens as this one's does. The initial value and the end
-// of the run are both `no_writer`, on different sides of a pair, and match only themselves.
+// Returns the first writer whose path shortens as this one's does.
 pub fn ShortPaths.leader(self, writer: Writer) -> Writer {
-  if writer == no_writer { return writer }
   (path, _) = @paths.store_of(writer)
   site = if @shortening.detail is :stores { writer - @paths.nodes[path].first_writer } else { 0 }
   u32(@paths.nodes[@first_alike[path]].first_writer + site)
 }
 
-// Returns the line of a writer's store. The initial value and the end of the run have none.
-pub fn ShortPaths.line(self, writer: Writer) -> Int? {
-  if writer == no_writer { none } else { @paths.store_of(writer).1 }
-}
+// Returns the line of a writer's store.
+pub fn ShortPaths.line(self, writer: Writer) -> Int { @paths.store_of(writer).1 }
 
 // Describes the stores on these lines that a leader leads, as in "main:12 > clear:41-44, 46".
 pub fn ShortPaths.describe(self, leader: Writer, lines: Set<Int>, max_ranges: Int) -> Text {
-  if leader == no_writer { return @paths.describe_writer(leader) }
   var at = @paths.store_of(leader).0
   var shown: List<ShownStep> = [@function_step(at)]
   shown[0].text.add(":{lines_text(lines, max_ranges)}")

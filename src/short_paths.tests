@@ -77,7 +77,7 @@ test "writers share a leader just if the plain report shortens their paths alike
       .group_by(writer => grouping.shorten(unmarked(paths.describe_writer(writer))))
       .values()
   for leader, members in groups {
-    lines = Set.of(members.filter_map(writer => short.line(writer)))
+    lines = Set.of(members.map(writer => short.line(writer)))
     expect short.describe(leader, lines, 1)
       == grouping.side(members.map(writer => unmarked(paths.describe_writer(writer))), marks, 1)
   }

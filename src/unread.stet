@@ -4,9 +4,7 @@
 // can take a hundred times the memory of the buffers.
 import ./cell { Cell, Writer, no_writer }
 import ./ledger { ByteCount, Pair, Patch, page_size }
-
-// Stands for the later writer of a byte that nothing overwrote. No store is made by this writer.
-pub const end_of_run: Writer = no_writer
+import ./sides { end_of_run }
 
 pub fn pair_of(writer: Writer) -> Pair { Pair { waste: :dead, earlier: writer, later: end_of_run } }
 
