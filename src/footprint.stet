@@ -1,6 +1,6 @@
 // The parts of a buffer where waste happened, as a list of ranges and as a small picture.
 import ./cell { Cell }
-import ./ledger { PageBits, Patch, page_size }
+import ./ledger { PageBits, Pair, Patch, Position, page_size }
 import ./memory { Extent, RegionSize }
 import ./unread
 
@@ -17,34 +17,60 @@ pub type Footprint {
 pub type Footprints = Map<Size, Footprint>
 
 // Merges the patches of the pairs that `group` gives the same key, and skips those it gives none.
-// Those of the unread bytes in `cells` are included.
+// If it's given the shadow's cells, it includes their unread bytes.
 pub fn gather<K: Key + Copy>(
   extents: [Extent],
   patches: [Patch],
-  cells: [Cell],
+  shadow_cells: [Cell]?,
   max_ranges: RangeCount,
-  group: fn(ledger.Pair) -> K?,
+  group: fn(Pair) -> K?,
 ) -> Map<K, Footprints> {
-  var bitmaps = Map<(K, Int), Bitmap>(), groups = Map<K, Footprints>()
-  for patch in patches {
-    key = group(patch.pair) else continue
-    position = Int(patch.page) * page_size
-    region = extents.partition_point(extent => extent.start <= position) - 1
-    page = (position - extents[region].start) / page_size
-    bitmaps.get_or_insert((key, region), Bitmap {}).add(page, patch)
+  var bitmaps = merge_patches(extents, patches, group), groups = Map<K, Footprints>()
+  if shadow_cells is some(cells) {
+    groups = gather_unread(extents, cells, edit bitmaps, max_ranges, group)
   }
 
-  // No limit bounds the number of unread patches. But they come in order, so they only go into a
-  // bitmap where they have to be merged with the ledger's.
+  for (key, region), bitmap in take bitmaps {
+    groups.get_or_insert(key, Map())[region] = bitmap.footprint(extents[region], max_ranges)
+  }
+
+  groups
+}
+
+// Returns a bitmap for each key in each region.
+fn merge_patches<K: Key + Copy>(
+  extents: [Extent],
+  patches: [Patch],
+  group: fn(Pair) -> K?,
+) -> Map<(K, Int), Bitmap> {
+  var bitmaps = Map<(K, Int), Bitmap>()
+  for patch in patches {
+    key = group(patch.pair) else continue
+    region = extents.partition_point(extent => extent.start <= Int(patch.page) * page_size) - 1
+    bitmaps.get_or_insert((key, region), Bitmap {}).add(patch)
+  }
+
+  bitmaps
+}
+
+// No limit bounds the number of unread patches. But they come in order, so they only go into a
+// bitmap if their key has one in that region already. Returns the footprints of the others.
+inline fn gather_unread<K: Key + Copy>(
+  extents: [Extent],
+  cells: [Cell],
+  edit bitmaps: Map<(K, Int), Bitmap>,
+  max_ranges: RangeCount,
+  group: fn(Pair) -> K?,
+) -> Map<K, Footprints> {
+  var groups = Map<K, Footprints>()
   for region, extent in extents {
-    if cells.is_empty() { break }
     var sweeps = Map<K, Sweep>()
-    unread.each_patch(cells[extent.start..extent.start + extent.size], patch => {
+    first_page = u32(extent.start / page_size)
+    unread.each_patch(cells[extent.start..extent.start + extent.size], first_page, patch => {
       key = group(patch.pair) else return
-      if edit bitmaps.get((key, region)) is some(bitmap) { return bitmap.add(patch.page, patch) }
-      edit sweep = sweeps.get_or_insert_by(key, () => Sweep(extent.size, max_ranges))
-      sweep.wasted += patch.bytes
-      sweep.add(patch.page, patch.affected)
+      if edit bitmaps.get((key, region)) is some(bitmap) { return bitmap.add(patch) }
+      edit sweep = sweeps.get_or_insert_by(key, () => Sweep(extent, max_ranges))
+      sweep.add(patch.page, patch.bytes, patch.affected)
     })
 
     for key, sweep in take sweeps {
@@ -52,29 +78,34 @@ pub fn gather<K: Key + Copy>(
     }
   }
 
-  for (key, region), bitmap in take bitmaps {
-    var sweep = Sweep(extents[region].size, max_ranges)
-    sweep.wasted = bitmap.wasted
-    for page in bitmap.pages.keys().sorted() { sweep.add(page, bitmap.pages[page]) }
-    groups.get_or_insert(key, Map())[region] = sweep.into_footprint()
-  }
-
   groups
 }
 
-// Takes patches in any order, and memory for each page that they're in. Here and in a Sweep,
-// pages count from the buffer's start.
-data Bitmap { wasted: Int = 0, pages: Map<Int, PageBits> = Map() }
+// Takes patches in any order, and memory for each page that they're in.
+data Bitmap { pages: Map<u32, PageWaste> = Map() }
 
-fn Bitmap.add(edit self, page: Int, patch: Patch) {
-  @wasted += patch.bytes
-  edit bits = @pages.get_or_insert(page, [0; page_size / 64])
-  for i, word in patch.affected { bits[i] |= word }
+data PageWaste { bytes: Int = 0, affected: PageBits = [0; page_size / 64] }
+
+fn Bitmap.add(edit self, patch: Patch) {
+  edit merged = @pages.get_or_insert(patch.page, PageWaste {})
+  merged.bytes += patch.bytes
+  for i, word in patch.affected { merged.affected[i] |= word }
+}
+
+fn Bitmap.footprint(self, extent: Extent, max_ranges: RangeCount) -> Footprint {
+  var sweep = Sweep(extent, max_ranges)
+  for page in @pages.keys().sorted() {
+    merged = @pages[page]
+    sweep.add(page, merged.bytes, merged.affected)
+  }
+
+  sweep.into_footprint()
 }
 
 // Takes a buffer's affected bytes in order, and keeps only what its footprint will show. So its
 // memory doesn't grow with the pages that it covers.
 data Sweep {
+  buffer_start: Position,  // The offsets below count from here.
   wasted: Int = 0,
   // The latest run of affected bytes, which the next may lengthen.
   run_start: Int = 0,
@@ -84,17 +115,23 @@ data Sweep {
   drawing: Drawing,
 }
 
-fn Sweep.new(size: RegionSize, max_ranges: RangeCount) -> Sweep {
-  Sweep { listing: Listing { max_ranges }, drawing: Drawing(size) }
+fn Sweep.new(extent: Extent, max_ranges: RangeCount) -> Sweep {
+  Sweep {
+    buffer_start: extent.start,
+    listing: Listing { max_ranges },
+    drawing: Drawing(extent.size),
+  }
 }
 
 // These bytes have to come after all that were added before.
-fn Sweep.add(edit self, page: Int, bits: PageBits) {
-  for i, word in bits {
+fn Sweep.add(edit self, page: u32, bytes: Int, affected: PageBits) {
+  @wasted += bytes
+  page_offset = Int(page) * page_size - @buffer_start
+  for i, word in affected {
     var rest = word
     while rest != 0 {
       skipped = rest.trailing_zeros()
-      at = page * page_size + i * 64 + skipped
+      at = page_offset + i * 64 + skipped
       if at != @run_end {
         @end_run()
         @run_start = at
@@ -137,7 +174,7 @@ fn Drawing.columns(self) -> Int { min(@size, max_columns) }
 
 fn Drawing.edge(self, column: Int) -> Int { (column * @size).ceil_div(@columns()) }
 
-fn Drawing.add(edit self, start: Int, end: Int) {
+inline fn Drawing.add(edit self, start: Int, end: Int) {
   var at = start
   while at < end {
     while @column_end <= at { @end_column() }

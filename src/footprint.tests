@@ -1,5 +1,5 @@
 import ./cell
-import ./ledger { Ledger, Pair }
+import ./ledger { Ledger }
 
 const any_pair = Pair { waste: :dead, earlier: 1, later: 2 }
 
@@ -11,7 +11,7 @@ fn footprint_of(size: RegionSize, offsets: [Int], max_ranges: RangeCount) -> Foo
   ]
   var charges = Ledger()
   for offset in offsets { charges.charge(any_pair, 512 + offset, 1) }
-  gather(extents, charges.patches, [], max_ranges, _ => some(0))[0][1]
+  gather(extents, charges.patches, none, max_ranges, _ => some(0))[0][1]
 }
 
 // Each x in the pattern is an affected byte.
@@ -49,7 +49,7 @@ test "waste is split by buffer, and a byte's repeats are counted" {
   for at in [1024, 599, 599, 0] { charges.charge(any_pair, at, 1) }
   charges.charge(Pair { ..any_pair, later: 3 }, 1, 1)
   charges.charge(Pair { ..any_pair, waste: :silent }, 2, 1)
-  groups = gather(extents, charges.patches, [], 9, pair => if pair.waste is :dead {
+  groups = gather(extents, charges.patches, none, 9, pair => if pair.waste is :dead {
     some(0)
   } else {
     none
@@ -113,5 +113,5 @@ test "unread bytes leave the footprint that charging them would" (
   }
 
   expect gather(extents, charges.patches, cells, 3, _ => some(0))
-    == gather(extents, all_charged.patches, [], 3, _ => some(0))
+    == gather(extents, all_charged.patches, none, 3, _ => some(0))
 }

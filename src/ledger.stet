@@ -28,7 +28,7 @@ pub type PageBits = [u64; page_size / 64]
 // What one pair wasted in one page. A byte that's wasted twice counts twice, but has one bit.
 pub data Patch {
   pair: Pair,
-  page: u32,
+  page: u32,  // Counted from the start of RAM.
   bytes: ByteCount = 0,
   affected: PageBits = [0; page_size / 64],
 }

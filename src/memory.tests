@@ -200,7 +200,7 @@ test "leaving out all the waste changes nothing that's read" (accesses: Accesses
   var patches = copy memory.shadow.ledger.patches
   with_unread = each(false, true)
   if with_unread {
-    unread.each_patch(memory.shadow.cells, patch => patches.push(patch))
+    unread.each_patch(memory.shadow.cells, 0, patch => patches.push(patch))
   }
 
   var left_out = Set<(Int, Int)>()

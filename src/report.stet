@@ -26,8 +26,8 @@ table Omission   | reason: Str {
   too_many_pairs | "they'd add more pairs than --max-records"
 }
 
-// The cells whose unread bytes are reported as dead, and the counts of those bytes.
-data Unread { cells: [Cell] = [], counts: Counts = Counts(), omission: Omission? = none }
+// The cells whose unread bytes are reported as dead, if any are, and the counts of those bytes.
+data Unread { cells: [Cell]? = none, counts: Counts = Counts(), omission: Omission? = none }
 
 // A program that didn't finish may have been about to read its bytes, so they aren't called dead.
 fn find_unread(run: Machine, is_asked_for: Bool, max_pairs: Size) -> Unread {
@@ -37,10 +37,11 @@ fn find_unread(run: Machine, is_asked_for: Bool, max_pairs: Size) -> Unread {
       and run.state is :finished
       and unread.pair_count(run.memory.shadow.cells) > max_pairs)
   claim if is_asked_for and result.omission is none {
-    result.cells == run.memory.shadow.cells
-      and unread.count(result.cells, max_pairs) == result.counts
+    result.cells is some(searched)
+      and searched == run.memory.shadow.cells
+      and unread.count(searched, max_pairs) == result.counts
   } else {
-    result.cells.is_empty() and result.counts.is_empty()
+    result.cells is none and result.counts.is_empty()
   }
 
   if not is_asked_for { return Unread {} }

@@ -48,8 +48,9 @@ pub fn count(cells: [Cell], max_pairs: Size) -> Counts? {
   counts
 }
 
-// Passes each unread byte in one patch. A pair may have several patches for a page.
-pub fn each_patch(cells: [Cell], visit: fn(Patch)) {
+// Passes each unread byte in one patch. A pair may have several patches for a page. `cells` is the
+// part of the shadow that starts at `first_page`.
+pub fn each_patch(cells: [Cell], first_page: u32, visit: fn(Patch)) {
   var at = 0
   while at < cells.size {
     // A patch has neighbors with equal cells, as far as the end of one word of its bits.
@@ -59,7 +60,8 @@ pub fn each_patch(cells: [Cell], visit: fn(Patch)) {
     if not cells[start].is_pending() { continue }
 
     bytes = at - start
-    var patch = Patch { pair: pair_of(cells[start].writer()), page: u32(start / page_size), bytes }
+    page = u32(first_page + start / page_size)
+    var patch = Patch { pair: pair_of(cells[start].writer()), page, bytes }
     patch.affected[start % page_size / 64] = u64.max_value() >> (64 - bytes) << (start % 64)
     visit(patch)
   }

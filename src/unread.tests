@@ -30,7 +30,7 @@ test "the patches and the counts have each unread byte once" (
   }
 
   var found = List<(Pair, Int)>()
-  each_patch(cells, patch => {
+  each_patch(cells, 0, patch => {
     offsets =
       List.filled_by(page_size, i => i).filter(i => (patch.affected[i / 64] >> (i % 64)) & 1 == 1)
     expect patch.bytes == offsets.size > 0
