@@ -1,6 +1,7 @@
 // Words the results of a run.
 import unicode
 import ./cell { Cell, Waste }
+import ./entries { Entry, EntryKind, Groups, Pairs }
 import ./footprint { Footprint, Footprints, RangeCount }
 import ./ledger { Pair }
 import ./machine { Machine }
@@ -63,13 +64,14 @@ pub fn text(
     return "{summary(run, left)}\nNothing was wasted.\n{note}"
   }
 
-  entries = if shortening.is_asked_for() {
-    group_sections(run, left, limits, shortening)
+  ranked = if shortening.is_asked_for() {
+    groups = Groups { paths: ShortPaths(run.paths, shortening), max_ranges: limits.ranges }
+    entry_sections(run, left, limits, groups)
   } else {
-    pair_sections(run, left, limits)
+    entry_sections(run, left, limits, Pairs { paths: run.paths })
   }
 
-  "{summary(run, left)}\n{entries}{buffer_sections(run, left, limits)}{note}"
+  "{summary(run, left)}\n{ranked}{buffer_sections(run, left, limits)}{note}"
 }
 
 fn summary(run: Machine, left: Unread) -> Text {
@@ -92,71 +94,43 @@ fn summary(run: Machine, left: Unread) -> Text {
     + indented(unicode.format_table(rows, [:left, :right, :right]), 2)
 }
 
-// Shows the most wasteful pairs, and adds up the rest. Each section ends with a blank line.
-fn pair_sections(run: Machine, left: Unread, limits: Limits) -> Text {
+// Shows the most wasteful pairs or groups, and adds up the rest. Each section ends with a blank
+// line.
+fn entry_sections(run: Machine, left: Unread, limits: Limits, kind: any EntryKind) -> Text {
   patches = run.memory.shadow.ledger.patches
-  ranked = ranking.rank(patches, left.counts)
-  all_waste = ranked.sum(entry => entry.bytes)
-  shown = ranked.first_items(limits.entries)
-  shown_pairs = Set.of(shown.map(entry => entry.pair))
-  footprints = footprint.gather(run.memory.extents, patches, left.cells, limits.ranges, pair => {
-    if shown_pairs.has(pair) { some(pair) } else { none }
-  })
-
-  var out = ""
-  for i, entry in shown {
-    Pair { waste, earlier, later } = entry.pair
-    out.add("{heading(i + 1, waste, entry.bytes, all_waste)}\n")
-    earlier_path = sides.describe(earlier, writer => run.paths.describe_writer(writer))
-    later_path = sides.describe(later, writer => run.paths.describe_writer(writer))
-    out.add(path_rows(waste, earlier_path, later_path))
-    out.add("{buffer_rows(run, footprints[entry.pair])}\n")
-  }
-
-  rest = ranked[shown.size..]
-  out + not_shown(rest.size, "pair", rest.sum(entry => entry.bytes))
-}
-
-// Does the same for groups of pairs.
-fn group_sections(run: Machine, left: Unread, limits: Limits, shortening: Shortening) -> Text {
-  patches = run.memory.shadow.ledger.patches
-  paths = ShortPaths(run.paths, shortening)
-  ranked = ranking.rank_groups(patches, left.counts, writer => paths.leader(writer))
-  all_waste = ranked.sum(group => group.bytes)
-  shown = ranked.first_items(limits.entries)
+  top = kind.top(patches, left.counts, limits.entries)
 
   // Finding a pair's group is slow, so one pass collects both the stores and the footprints.
-  var stores = Map.of(shown, group => (group.leaders, StoreLines {}))
+  var stores = Map.of(top.shown, entry => (entry.key, StoreLines {}))
   footprints = footprint.gather(run.memory.extents, patches, left.cells, limits.ranges, pair => {
-    leaders = ranking.leaders_of(pair, writer => paths.leader(writer))
-    edit lines = stores.get(leaders) else return none
-    if sides.writer_of(pair.earlier) is some(writer) { lines.earlier.add(paths.line(writer)) }
-    if sides.writer_of(pair.later) is some(writer) { lines.later.add(paths.line(writer)) }
-    some(leaders)
+    key = kind.key_of(pair)
+    edit lines = stores.get(key) else return none
+    if kind.line_to_list(pair.earlier) is some(line) { lines.earlier.add(line) }
+    if kind.line_to_list(pair.later) is some(line) { lines.later.add(line) }
+    some(key)
   })
 
+  all_waste = top.all_bytes()
   var out = ""
-  for i, group in shown {
-    Pair { waste, earlier, later } = group.leaders
-    lines = stores[group.leaders]
-    out.add(heading(i + 1, waste, group.bytes, all_waste))
-    out.add(", from {counted(group.pair_count, "pair")}\n")
-    earlier_path =
-      sides.describe(earlier, leader => paths.describe(leader, lines.earlier, limits.ranges))
-    later_path = sides.describe(later, leader => paths.describe(leader, lines.later, limits.ranges))
-    out.add(path_rows(waste, earlier_path, later_path))
-    out.add("{buffer_rows(run, footprints[group.leaders])}\n")
+  for i, entry in top.shown {
+    lines = stores[entry.key]
+    earlier = sides.describe(entry.key.earlier, writer => kind.describe(writer, lines.earlier))
+    later = sides.describe(entry.key.later, writer => kind.describe(writer, lines.later))
+    out.add(heading(i + 1, entry, all_waste))
+    out.add(path_rows(entry.key.waste, earlier, later))
+    out.add("{buffer_rows(run, footprints[entry.key])}\n")
   }
 
-  rest = ranked[shown.size..]
-  out + not_shown(rest.size, "group", rest.sum(group => group.bytes))
+  out + not_shown(top.rest_count, kind.noun(), top.rest_bytes)
 }
 
-// The lines of the stores on each side of a group's pairs.
+// The lines of the stores on each side of an entry's pairs.
 data StoreLines { earlier: Set<Int> = Set(), later: Set<Int> = Set() }
 
-fn heading(rank: Int, waste: Waste, bytes: Int, all_waste: Int) -> Text {
-  "#{rank}  {counted(bytes, "{waste.name} byte")}, {percent(bytes, all_waste)} of the waste"
+fn heading(rank: Int, entry: Entry, all_waste: Int) -> Text {
+  amount = counted(entry.bytes, "{entry.key.waste.name} byte")
+  origin = entry.pair_count.map(count => ", from {counted(count, "pair")}") else ""
+  "#{rank}  {amount}, {percent(entry.bytes, all_waste)} of the waste{origin}\n"
 }
 
 fn path_rows(waste: Waste, earlier: Str, later: Str) -> Text {
