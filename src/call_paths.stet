@@ -293,22 +293,23 @@ pub fn join_steps(steps: [ShownStep]) -> Text {
 // The name of the function that a path ends in.
 pub fn CallPaths.name(self, path: PathId) -> Str { @functions[@nodes[path].function].name }
 
-// The step of the call that leads to a path.
-pub fn CallPaths.call_step(self, path: PathId) -> ShownStep {
-  Node { parent, call_line, .. } = @nodes[path]
-  ShownStep { text: "{@name(parent)}:{call_line}", is_marked: @folded_lines.has(call_line) }
+// Returns up to `depth` of a path's steps, last first. That one is just its function's name.
+pub fn CallPaths.last_steps(self, path: PathId, depth: Int? = none) -> List<ShownStep> {
+  var steps: List<ShownStep> = [ShownStep { text: @name(path), is_marked: false }]
+  var at = path
+  while at != root and steps.size != depth {
+    Node { parent, call_line, .. } = @nodes[at]
+    is_marked = @folded_lines.has(call_line)
+    steps.push(ShownStep { text: "{@name(parent)}:{call_line}", is_marked })
+    at = parent
+  }
+
+  steps
 }
 
 // Describes a line that's reached by a path, as in "main:12 > ... > draw:30 > clear:41".
 pub fn CallPaths.describe(self, path: PathId, line: Int) -> Text {
-  var steps: List<ShownStep> = [ShownStep { text: "{@name(path)}:{line}", is_marked: false }]
-  var at = path
-  while at != root {
-    steps.push(@call_step(at))
-    at = @nodes[at].parent
-  }
-
-  join_steps(steps)
+  join_steps(@last_steps(path)) + ":{line}"
 }
 
 pub fn CallPaths.describe_writer(self, writer: Writer) -> Text {

@@ -13,35 +13,45 @@ pub data Shortening { detail: Detail = :stores, depth: Depth? = none }
 
 pub fn Shortening.is_asked_for(self) -> Bool { @detail is not :stores or @depth is not none }
 
+// What the steps of a shortened path are.
+type Folding = by_line | by_name(NameFolding)
+
+data NameFolding {
+  steps: List<Step>,   // For each path, its last step after folding.
+  repeated: Set<u32>,  // The functions whose steps are marked.
+}
+
 pub type ShortPaths {
   paths: read CallPaths,
   shortening: Shortening,
-  steps: List<Step>,  // For each path, its last step after any folding.
+  folding: Folding,
   // For each path, the first that shortens alike, leaving aside the line of any store. The two end
   // in the same function.
   first_alike: List<PathId>,
-  repeated: Set<u32>,  // The functions whose steps are marked, if paths are folded by name.
 }
 
 pub fn ShortPaths.new(paths: CallPaths, shortening: Shortening) -> ShortPaths {
-  Shortening { detail, depth } = shortening
-  repeated = if detail is :functions { repeated_functions(paths) } else { Set<u32>() }
-  steps = if detail is :functions {
-    folded_by_name(paths)
-  } else if depth == 1 {
-    steps_of(paths, node => node.function)
-  } else {
-    steps_of(paths, node => node.call_line)
+  (folding, first_alike) = match shortening.detail {
+    :stores | :calls => (Folding.by_line, first_alike_by_line(paths, shortening.depth))
+    :functions => {
+      names = NameFolding { repeated: repeated_functions(paths), steps: folded_by_name(paths) }
+      alike = tails.first_alike(names.steps, shortening.depth else names.steps.size)
+      (Folding.by_name(names), alike)
+    }
   }
 
-  first_alike = match (detail, depth) {
-    (:functions, _) | (_, some(1)) => tails.first_alike(steps, depth else steps.size)
-    // The last call's line also says which function the store's step is in.
-    (_, some(length)) => tails.first_alike(steps, length - 1)
-    (_, none) => List.filled_by(steps.size, id => u32(id))
-  }
+  ShortPaths { paths, shortening, folding, first_alike }
+}
 
-  ShortPaths { paths, shortening, steps, first_alike, repeated }
+// The run has folded its paths by line already, so only `depth` can make two alike.
+fn first_alike_by_line(paths: CallPaths, depth: Depth?) -> List<PathId> {
+  match depth {
+    none => List.filled_by(paths.nodes.size, id => u32(id))
+    // Only the store's step is left. It names its function, whichever line called that.
+    some(1) => tails.first_alike(steps_of(paths, node => node.function), 1)
+    // The other steps are calls, and the last one's line says which function the store is in.
+    some(length) => tails.first_alike(steps_of(paths, node => node.call_line), length - 1)
+  }
 }
 
 fn steps_of(paths: CallPaths, label: fn(call_paths.Node) -> Int) -> List<Step> {
@@ -116,22 +126,25 @@ pub fn ShortPaths.line(self, writer: Writer) -> Int { @paths.store_of(writer).1 
 
 // Describes the stores on these lines that a leader leads, as in "main:12 > clear:41-44, 46".
 pub fn ShortPaths.describe(self, leader: Writer, lines: Set<Int>, max_ranges: Int) -> Text {
-  var at = @paths.store_of(leader).0
-  var shown: List<ShownStep> = [@function_step(at)]
-  shown[0].text.add(":{lines_text(lines, max_ranges)}")
-  while @steps[at].before is some(caller) and shown.size != @shortening.depth {
-    shown.push(
-      if @shortening.detail is :functions { @function_step(caller) } else { @paths.call_step(at) }
-    )
-
-    at = caller
+  (path, _) = @paths.store_of(leader)
+  steps = match @folding {
+    :by_line => @paths.last_steps(path, @shortening.depth)
+    :by_name(names) => names.last_steps(@paths, path, @shortening.depth)
   }
 
-  call_paths.join_steps(shown)
+  call_paths.join_steps(steps) + ":{lines_text(lines, max_ranges)}"
 }
 
-fn ShortPaths.function_step(self, path: PathId) -> ShownStep {
-  ShownStep { text: @paths.name(path), is_marked: @repeated.has(@paths.nodes[path].function) }
+// Returns up to `depth` of a folded path's functions, last first.
+fn NameFolding.last_steps(self, paths: CallPaths, path: PathId, depth: Depth?) -> List<ShownStep> {
+  var shown = List<ShownStep>(), at: PathId? = path
+  while at is some(id) and shown.size != depth {
+    is_marked = @repeated.has(paths.nodes[id].function)
+    shown.push(ShownStep { text: paths.name(id), is_marked })
+    at = @steps[id].before
+  }
+
+  shown
 }
 
 // Lists the first `max_ranges` runs of consecutive lines, and counts the lines in the rest.
