@@ -1,58 +1,84 @@
 # Wasted Write Profiler
 
-`wasted` runs an assembly program on a small invented machine, and finds two kinds of waste:
+Programs often clear a buffer just before filling it, or save values that are already there. `wasted`
+finds those stores. It runs an assembly program on a small invented machine, and ranks the call paths
+that caused two kinds of waste:
 
-- **Dead bytes** were stored, and then overwritten before anything read them. `--unread` adds those
-  that were never read or overwritten.
+- **Dead bytes** were stored, and then overwritten before anything read them.
 - **Silent bytes** belong to a store that changed nothing, over a value that had been read or preset.
 
-It charges each wasted byte to the two call paths that wrote and overwrote it, ranks those pairs, and
-shows which parts of each buffer are affected. NOTES.md says how the close cases are decided.
+## Profiling a program
+
+This program is examples/score.asm. Its language is described in [The machine](#the-machine).
+
+    buffer score 8
+
+    func main
+        call clear
+        store4 [score], 7       ; Overwrites four zeros that nothing read.
+        load4 r1, [score]
+        store2 [score], r1      ; Stores two bytes that are already there.
+        ret
+
+    func clear
+        store8 [score], 0
+        ret
+
+Build the command and run it, from the top of this project:
 
     stet build -o tmp/wasted
-    tmp/wasted examples/frames.asm
-    tmp/wasted --top 2 examples/particles.asm
+    tmp/wasted examples/score.asm
 
-The first report includes:
+It prints this report:
+
+    Finished after 7 instructions.
 
     Bytes
-      stored in buffers  323,520
-        dead             138,240  42.7%  overwritten before being read
-        silent            46,256  14.3%  the value was already there
-      sent to devices        243         never waste
+      stored in buffers  14
+        dead              4  28.6%  overwritten before being read
+        silent            2  14.3%  the value was already there
+      sent to devices     0         never waste
 
-    #1  138,240 dead bytes, 74.9% of the waste
-      written by       main:17 > clear:34 > fill:48
-      overwritten by   main:18 > draw_sky:41 > fill:48
-      in frame         [########################........] 138,240 bytes
-                       at 0-2303
+    #1  4 dead bytes, 66.7% of the waste
+      written by       main:4 > clear:11
+      overwritten by   main:5
+      in score         [####....] 4 bytes
+                       at 0-3
 
-A path gives the function and line of each call, and then of the store. The picture spans the buffer:
-`#` if all the bytes there had waste, `+` if some did and `.` if none did. Offsets include both ends,
-and one field of many records shows as `8-11 (100 times, 16 apart)`.
+    #2  2 silent bytes, 33.3% of the waste
+      already set by   main:5
+      stored again by  main:7
+      in score         [##......] 2 bytes
+                       at 0-1
 
-**`...` marks where calls may be left out.** Recursion is folded: a call from a line that's already on
-the path goes back to that point. If a line's call did that anywhere in the run, its step is marked in
-every path, unless it's the last:
+    Buffer score, 8 bytes
+      dead             [####....] 4 bytes
+                       at 0-3
+      silent           [##......] 2 bytes
+                       at 0-1
 
-    main:3 > eval:7 > sum:12 > ... > operands:18 > operand:26
+    A picture spans its buffer: # all these bytes had waste, + some did, . none did.
 
-After its last `...`, or throughout if it has none, a path shows the innermost calls that were really
-open. **The callers before a mark may be an outer call's.** Here `operands` may have been called by some
-other function, deep inside `sum`. The mark replaces the ` > ` before a step, so the first step shown has
-none. It changes no pair, group or rank. A fault's path is marked too, always by line, and is
-never shortened.
+Each numbered entry is a **pair** of call paths, one that wrote the bytes and one that stored over them.
+A path gives the function and line of each call, and then of the store. So #1 says that line 4 called
+`clear`, whose line 11 wrote four bytes that line 5 overwrote. The picture and the offsets show where
+they are in the buffer. Offsets include both ends, and one field of many records shows as
+`8-11 (100 times, 16 apart)`.
+
+There are larger programs in examples/. NOTES.md says how the close cases are decided.
+
+## Options and exit codes
 
 | Option | Meaning |
 |-|-|
 | `PROGRAM` | The assembly file, or `-` for standard input |
 | `-n N`, `--top N` | Show the N most wasteful pairs, or groups (10) |
 | `--ranges N` | List up to N ranges of offsets for a buffer (4), and count the bytes in the rest. So too for a group's lines |
-| `--by stores`, `--by calls`, `--by functions` | Group pairs by this much of their paths (`stores`, which is all of it). See Groups |
+| `--by stores`, `--by calls`, `--by functions` | Group pairs by this much of their paths (`stores`, which is all of it). See [Groups](#groups) |
 | `--depth N` | Group pairs by the last N steps of their paths, where N is at least 1 |
-| `--unread` | Also count as dead the bytes that are still unread when the program finishes. See Unread bytes |
+| `--unread` | Also count as dead the bytes that are still unread when the program finishes. See [Unread bytes](#unread-bytes) |
 | `--max-steps N` | Stop after N instructions, and report on those. Without it a run may go on until Ctrl-C |
-| `--max-records N` | Stop once the run has made more than N records (10,000,000), and report on it so far. This bounds its memory (see Cost). It also limits the pairs that `--unread` adds |
+| `--max-records N` | Stop once the run has made more than N records (10,000,000), and report on it so far. This bounds its memory (see [Cost](#cost)). It also limits the pairs that `--unread` adds |
 | `-q`, `--quiet` | Leave out what the program prints, which otherwise comes before the report |
 
 It exits with 0 after a report, with 1 if the program faulted (the run so far is still reported), with
@@ -64,172 +90,6 @@ reader goes away, as after `| head`, it exits quietly with 141.
 and its report are written in full, just as `--max-steps` would give them, and the command then ends by
 that signal, so a shell shows 130 or 143. A second Ctrl-C ends it at once, though two within 0.2
 seconds count as one. A signal while the program's text is still being read ends it with no report.
-
-## Groups
-
-One cause is often split over many pairs, as by an unrolled loop or by recursion. Two options shorten
-each path, and pairs form one **group** if they're the same kind of waste, their earlier paths shorten
-alike, and their later paths do too.
-
-| Option | What's left of `main:4 > draw:9 > fill:20` |
-|-|-|
-| `--by stores` | All of it |
-| `--by calls` | `main:4 > draw:9 > fill` |
-| `--by functions` | `main > draw > fill` |
-| `--depth 2` | `draw:9 > fill:20` |
-| `--by functions --depth 1` | `fill` |
-
-`--by functions` also folds recursion by name. Reading from `main`, a name that's already there cuts the
-path back to it, so `main > a > b > a > c` becomes `main > ... > a > c`. Steps are then marked by name
-and not by line: a function's step is marked, even as the last, if it's twice on any path that the run
-took. `--depth` applies after that, and doesn't count `...` as a step. A shorter path stays whole, and
-nothing marks a cut one.
-
-With `--by calls`, `--by functions` or any `--depth`, the report ranks groups in place of pairs.
-examples/packet.asm has four pairs of 16.7%, which `tmp/wasted --by calls examples/packet.asm` shows as:
-
-    #1  3,200 dead bytes, 66.9% of the waste, from 4 pairs
-      written by       main:9 > clear:17-20
-      overwritten by   main:10 > copy:27, 29, 31, 33
-      in packet        [#####################...........] 3,200 bytes
-                       at 0-31
-
-The last step lists the lines of the group's stores on that side, and "and N more" counts the lines
-past `--ranges`. A group's bytes are the sum of its pairs', and its picture and offsets show every byte
-that any of them affected. All pairs are grouped before `--top` applies. The rest of the output and the
-exit code stay the same, and records are still counted by pair.
-
-## Unread bytes
-
-Some programs leave their results in memory, so a store that nothing reads or overwrites isn't usually
-called waste. With `--unread`, each byte that the program stored, and hasn't read since, is dead once
-the program has finished. It's charged to the path of its last store, with `(end of run)` as the later
-path. `tmp/wasted --unread examples/table.asm` shows:
-
-    #1  4,032 dead bytes, 100.0% of the waste
-      written by       main:5 > clear:15
-      overwritten by   (end of run)
-      in table         [+###############################] 4,032 bytes
-                       at 64-4095
-
-These are dead bytes like any others, in the totals, the ranking, the groups and their buffer's section.
-The option only adds pairs. They make no records, so it changes neither where a run stops nor its exit
-code. It doesn't count a byte that no store wrote, one whose last store was already called silent, or
-a device's register.
-
-**A run that doesn't finish counts no unread bytes,** whether it faults or is stopped by `--max-steps`,
-`--max-records` or a signal. Its program may have been about to read them, so it wouldn't be safe to
-leave those stores out. It gets the report that it has without the option, and then:
-
-    Unread bytes weren't counted, since the program didn't finish.
-
-**Nor are any counted if they'd add more pairs than `--max-records`,** which bounds their memory. Only
-their own pairs count for this, before any grouping. The exit code stays, and the last line is then:
-
-    Unread bytes weren't counted, since they'd add more pairs than --max-records.
-
-## The machine
-
-    buffer cell 4
-    func main
-        store4 [cell], 0    ; dead
-        store4 [cell], 7
-        load4 r1, [cell]
-        store4 [cell], r1   ; silent
-        ret
-
-The registers `r0` to `r15` and `sp` have 64 bits and start at 0. Memory is little-endian, and needs
-no alignment. A run starts at `main`, and ends when that returns or at `halt`.
-
-| Declaration | Meaning |
-|-|-|
-| `const NAME N` | A constant |
-| `buffer NAME N` | N bytes of memory, which read as 0 until they're written |
-| `data NAME 1, 2, "text"` | A buffer that's preset to these bytes |
-| `device NAME N` | N bytes of device registers, which keep what's written. A store at the start of a device named `console` prints its low byte |
-| `func NAME` | Starts a function, whose last instruction has to be `ret`, `jmp` or `halt` |
-| `NAME:` | A label, which only its own function can jump to |
-
-| Instruction | Meaning |
-|-|-|
-| `mov R, V` | Sets a register |
-| `add R, R, V` | Also `sub`, `mul`, `div`, `rem`, `and`, `or`, `xor`, `shl`, `shr` and `sar`. Results wrap, division is signed and rounds toward 0, and a shift uses the low 6 bits of V |
-| `load4 R, [A]` | Also `load1`, `load2` and `load8`. Extends the number with zeros |
-| `store4 [A], V` | Also `store1`, `store2` and `store8` |
-| `push V`, `pop R` | Move 8 bytes to or from the stack at `sp`, which grows down. Set one up with `buffer stack 256` and `mov sp, stack.end` |
-| `beq R, V, LABEL` | Also `bne`, `blt`, `ble`, `bgt` and `bge`, which are signed |
-| `jmp LABEL`, `call NAME`, `ret`, `halt` | Return addresses are kept outside memory |
-
-N is made of numbers (`1_000`, `0xff`, `'a'`) and names declared above, joined by `+`, `-` and `*`. A
-buffer's or device's name is its address, and it also has `NAME.size` and `NAME.end`. A value V may add
-one register to that, and an address A two, as in `[grid + r1 + r2 + 4]`. Quotes can hold `\n`, `\t`,
-`\0`, `\\`, `\'` and `\"`. A comment starts with `;`.
-
-The machine has 256 MiB, given out in pages of 512 bytes, and nests up to 65,536 calls. It faults on
-an access that isn't wholly inside one buffer or device, and on division by zero.
-
-The Nth buffer or device that's declared has the address N × 2^43. A bad access less than 2^42 bytes from
-one's start, on either side, faults with that one's name and the true offset. **A wilder address can
-still land in another buffer,** with no fault.
-
-## Cost
-
-Each byte has a 32-bit shadow: 31 bits for its last writer, which is one store on one call path, and
-one for whether its value has been read. A call path reserves a writer for every store in its function,
-whether or not that store runs, and a run faults if it would reserve 2^31 of them.
-
-The rest of a run's memory grows with its **records**. It makes one:
-
-- the first time that a `call` line is run on a call path, even if the call folds back as recursion;
-- the first time that a pair wastes a byte in a page, counting 512-byte pages from a buffer's start.
-
-The run stops just after the instruction that takes it past `--max-records`. That instruction is
-counted and has its whole effect, which can be up to 8 records.
-
-**The default limit can take about 2 GB, or 3.3 GB with all 256 MiB of buffers.** These peaks were
-measured at 10,000,000 records, with the report. A large `--top` takes more, for the pairs that it shows.
-So do very many buffers, since an entry lists each that it touched: 524,288 of them took 4.3 GB.
-
-| The records | Memory |
-|-|-|
-| All calls | 0.6 GB |
-| Two calls to each pair, as when forty functions each call the next twice | 1.0 GB |
-| All different pairs | 1.9 GB |
-| Nearly all different pairs, after filling 256 MiB of buffers | 3.3 GB |
-
-On a modest server it runs 100 to 250 million instructions a second, and about 13 million if it stores
-at random all over memory. Filling all 256 MiB twice takes about 5 seconds and 1.4 GB, or 14 seconds
-and 6 GB if the loop is unrolled into 64 stores, since each makes its own pair. That needs
-`--max-records 34000000`. The first time that a path makes a call, the whole path is searched for
-recursion, so a chain of 60,000 different functions takes 4 seconds.
-
-**Grouping** is done after the run, even one that a signal stopped. These are whole runs at the default
-limit, with the report, on a faster machine than the times above:
-
-| The program | Not grouped | `--by calls` | `--by functions` | The slowest `--depth` tried |
-|-|-|-|-|-|
-| Forty functions that each call the next twice | 2.2 s, 1.0 GB | 2.8 s, 1.2 GB | 3.3 s, 1.1 GB | 4.5 s, 1.4 GB |
-| A chain of 60,000 that each overwrite one cell | 2.7 s, 0.06 GB | 2.7 s, 0.06 GB | 2.7 s, 0.07 GB | 2.7 s, 0.07 GB |
-
-Ten million different pairs, each its own group, take 2.2 GB, or 3.5 GB with all 256 MiB of buffers.
-Millions of long paths are the slowest to group: putting the forty functions at the end of a chain of
-500 takes 7 seconds, or 16 with `--by functions` or `--depth 512`.
-
-**`--unread`** searches the shadow after the run. These are whole runs with 256 MiB of buffers, with the
-report, on that faster machine. All but the third leave every byte unread.
-
-| The program | Without it | `--unread` | `--unread --by calls` |
-|-|-|-|-|
-| A loop unrolled into 64 stores of 8 bytes | 0.5 s, 1.3 GB | 2.6 s, 1.3 GB | 2.7 s, 1.3 GB |
-| A loop unrolled into 64 stores of 1 byte | 2.0 s, 1.3 GB | 7.7 s, 1.3 GB | 11 s, 1.3 GB |
-| Just under 10,000,000 pairs, the default limit | 0.6 s, 1.4 GB | 2.8 s, 1.9 GB | 3.5 s, 1.8 GB |
-| 64 stores on each of 524,288 paths, with `--max-records 34000000` | 0.7 s, 1.4 GB | 7.5 s, 3.1 GB | 10 s, 2.8 GB |
-| A different writer for every byte, so that none is counted | 1.8 s, 1.4 GB | 2.8 s, 1.7 GB | 2.8 s, 1.7 GB |
-
-Each pair that it adds takes about 50 bytes, so the default limit allows 0.5 GB on top of the run's own.
-Raising the limit until the last row is counted takes a minute and 14.5 GB. Showing one of its pairs
-takes little memory, however much of a buffer it covers: `--top 64` on the first row takes 3.4 seconds
-and 1.35 GB, and `--top 512` on a loop of 512 stores of 1 byte takes 15 seconds and 1.35 GB.
 
 ## What's proved, and what's tested
 
@@ -334,3 +194,188 @@ is compared with that of a plain profiler that shares no code with it (src/model
 src/model_report.tests). So are its grouped reports, those with `--unread`, the number of records, and
 the instruction at which a limit stops it. Printed paths are also compared with the calls that were really
 open, on generated calls and returns.
+
+## The machine
+
+    buffer cell 4
+    func main
+        store4 [cell], 0    ; dead
+        store4 [cell], 7
+        load4 r1, [cell]
+        store4 [cell], r1   ; silent
+        ret
+
+The registers `r0` to `r15` and `sp` have 64 bits and start at 0. Memory is little-endian, and needs
+no alignment. A run starts at `main`, and ends when that returns or at `halt`.
+
+| Declaration | Meaning |
+|-|-|
+| `const NAME N` | A constant |
+| `buffer NAME N` | N bytes of memory, which read as 0 until they're written |
+| `data NAME 1, 2, "text"` | A buffer that's preset to these bytes |
+| `device NAME N` | N bytes of device registers, which keep what's written. A store at the start of a device named `console` prints its low byte |
+| `func NAME` | Starts a function, whose last instruction has to be `ret`, `jmp` or `halt` |
+| `NAME:` | A label, which only its own function can jump to |
+
+| Instruction | Meaning |
+|-|-|
+| `mov R, V` | Sets a register |
+| `add R, R, V` | Also `sub`, `mul`, `div`, `rem`, `and`, `or`, `xor`, `shl`, `shr` and `sar`. Results wrap, division is signed and rounds toward 0, and a shift uses the low 6 bits of V |
+| `load4 R, [A]` | Also `load1`, `load2` and `load8`. Extends the number with zeros |
+| `store4 [A], V` | Also `store1`, `store2` and `store8` |
+| `push V`, `pop R` | Move 8 bytes to or from the stack at `sp`, which grows down. Set one up with `buffer stack 256` and `mov sp, stack.end` |
+| `beq R, V, LABEL` | Also `bne`, `blt`, `ble`, `bgt` and `bge`, which are signed |
+| `jmp LABEL`, `call NAME`, `ret`, `halt` | Return addresses are kept outside memory |
+
+N is made of numbers (`1_000`, `0xff`, `'a'`) and names declared above, joined by `+`, `-` and `*`. A
+buffer's or device's name is its address, and it also has `NAME.size` and `NAME.end`. A value V may add
+one register to that, and an address A two, as in `[grid + r1 + r2 + 4]`. Quotes can hold `\n`, `\t`,
+`\0`, `\\`, `\'` and `\"`. A comment starts with `;`.
+
+The machine has 256 MiB, given out in pages of 512 bytes, and nests up to 65,536 calls. It faults on
+an access that isn't wholly inside one buffer or device, and on division by zero.
+
+The Nth buffer or device that's declared has the address N × 2^43. A bad access less than 2^42 bytes from
+one's start, on either side, faults with that one's name and the true offset. **A wilder address can
+still land in another buffer,** with no fault.
+
+## Groups
+
+One cause is often split over many pairs, as by an unrolled loop or by recursion. Two options shorten
+each path, and pairs form one **group** if they're the same kind of waste, their earlier paths shorten
+alike, and their later paths do too.
+
+| Option | What's left of `main:4 > draw:9 > fill:20` |
+|-|-|
+| `--by stores` | All of it |
+| `--by calls` | `main:4 > draw:9 > fill` |
+| `--by functions` | `main > draw > fill` |
+| `--depth 2` | `draw:9 > fill:20` |
+| `--by functions --depth 1` | `fill` |
+
+A path that's shorter than `--depth` stays whole, and nothing marks one that was cut.
+
+With `--by calls`, `--by functions` or any `--depth`, the report ranks groups in place of pairs.
+examples/packet.asm has four pairs of 16.7%, which `tmp/wasted --by calls examples/packet.asm` shows as:
+
+    #1  3,200 dead bytes, 66.9% of the waste, from 4 pairs
+      written by       main:9 > clear:17-20
+      overwritten by   main:10 > copy:27, 29, 31, 33
+      in packet        [#####################...........] 3,200 bytes
+                       at 0-31
+
+The last step lists the lines of the group's stores on that side, and "and N more" counts the lines
+past `--ranges`. A group's bytes are the sum of its pairs', and its picture and offsets show every byte
+that any of them affected. All pairs are grouped before `--top` applies. The rest of the output and the
+exit code stay the same, and records are still counted by pair.
+
+## Recursion
+
+Recursion is folded: a call from a line that's already on the path goes back to that point. With one
+recursive call, waste at every depth below the first is charged together. With several, each order in
+which they can nest without a repeat is a path of its own, so one dead store under five makes 326 pairs.
+
+**`...` marks where calls may be left out.** If a line's call folded back anywhere in the run, its step
+is marked in every path, unless it's the last:
+
+    main:3 > eval:7 > sum:12 > ... > operands:18 > operand:26
+
+After its last `...`, or throughout if it has none, a path shows the innermost calls that were really
+open. **The callers before a mark may be an outer call's.** Here `operands` may have been called by some
+other function, deep inside `sum`. The mark replaces the ` > ` before a step, so the first step shown has
+none. It changes no pair, group or rank. A fault's path is marked too, always by line, and is
+never shortened.
+
+`--by functions` also folds recursion by name, which puts those 326 pairs in one group. Reading from
+`main`, a name that's already there cuts the path back to it, so `main > a > b > a > c` becomes
+`main > ... > a > c`. Steps are then marked by name and not by line: a function's step is marked, even as
+the last, if it's twice on any path that the run took. `--depth` applies after that, and doesn't count
+`...` as a step.
+
+## Unread bytes
+
+Some programs leave their results in memory, so a store that nothing reads or overwrites isn't usually
+called waste. With `--unread`, each byte that the program stored, and hasn't read since, is dead once
+the program has finished. It's charged to the path of its last store, with `(end of run)` as the later
+path. `tmp/wasted --unread examples/table.asm` shows:
+
+    #1  4,032 dead bytes, 100.0% of the waste
+      written by       main:5 > clear:15
+      overwritten by   (end of run)
+      in table         [+###############################] 4,032 bytes
+                       at 64-4095
+
+These are dead bytes like any others, in the totals, the ranking, the groups and their buffer's section.
+The option only adds pairs. They make no records, so it changes neither where a run stops nor its exit
+code. It doesn't count a byte that no store wrote, one whose last store was already called silent, or
+a device's register.
+
+**A run that doesn't finish counts no unread bytes,** whether it faults or is stopped by `--max-steps`,
+`--max-records` or a signal. Its program may have been about to read them, so it wouldn't be safe to
+leave those stores out. It gets the report that it has without the option, and then:
+
+    Unread bytes weren't counted, since the program didn't finish.
+
+**Nor are any counted if they'd add more pairs than `--max-records`,** which bounds their memory. Only
+their own pairs count for this, before any grouping. The exit code stays, and the last line is then:
+
+    Unread bytes weren't counted, since they'd add more pairs than --max-records.
+
+## Cost
+
+Each byte has a 32-bit shadow: 31 bits for its last writer, which is one store on one call path, and
+one for whether its value has been read. A call path reserves a writer for every store in its function,
+whether or not that store runs, and a run faults if it would reserve 2^31 of them.
+
+The rest of a run's memory grows with its **records**. It makes one:
+
+- the first time that a `call` line is run on a call path, even if the call folds back as recursion;
+- the first time that a pair wastes a byte in a page, counting 512-byte pages from a buffer's start.
+
+The run stops just after the instruction that takes it past `--max-records`. That instruction is
+counted and has its whole effect, which can be up to 8 records.
+
+**The default limit can take about 2 GB, or 3.3 GB with all 256 MiB of buffers.** These peaks were
+measured at 10,000,000 records, with the report. A large `--top` takes more, for the pairs that it shows.
+So do very many buffers, since an entry lists each that it touched: 524,288 of them took 4.3 GB.
+
+| The records | Memory |
+|-|-|
+| All calls | 0.6 GB |
+| Two calls to each pair, as when forty functions each call the next twice | 1.0 GB |
+| All different pairs | 1.9 GB |
+| Nearly all different pairs, after filling 256 MiB of buffers | 3.3 GB |
+
+On a modest server it runs 100 to 250 million instructions a second, and about 13 million if it stores
+at random all over memory. Filling all 256 MiB twice takes about 5 seconds and 1.4 GB, or 14 seconds
+and 6 GB if the loop is unrolled into 64 stores, since each makes its own pair. That needs
+`--max-records 34000000`. The first time that a path makes a call, the whole path is searched for
+recursion, so a chain of 60,000 different functions takes 4 seconds.
+
+**Grouping** is done after the run, even one that a signal stopped. These are whole runs at the default
+limit, with the report, on a faster machine than the times above:
+
+| The program | Not grouped | `--by calls` | `--by functions` | The slowest `--depth` tried |
+|-|-|-|-|-|
+| Forty functions that each call the next twice | 2.2 s, 1.0 GB | 2.8 s, 1.2 GB | 3.3 s, 1.1 GB | 4.5 s, 1.4 GB |
+| A chain of 60,000 that each overwrite one cell | 2.7 s, 0.06 GB | 2.7 s, 0.06 GB | 2.7 s, 0.07 GB | 2.7 s, 0.07 GB |
+
+Ten million different pairs, each its own group, take 2.2 GB, or 3.5 GB with all 256 MiB of buffers.
+Millions of long paths are the slowest to group: putting the forty functions at the end of a chain of
+500 takes 7 seconds, or 16 with `--by functions` or `--depth 512`.
+
+**`--unread`** searches the shadow after the run. These are whole runs with 256 MiB of buffers, with the
+report, on that faster machine. All but the third leave every byte unread.
+
+| The program | Without it | `--unread` | `--unread --by calls` |
+|-|-|-|-|
+| A loop unrolled into 64 stores of 8 bytes | 0.5 s, 1.3 GB | 2.6 s, 1.3 GB | 2.7 s, 1.3 GB |
+| A loop unrolled into 64 stores of 1 byte | 2.0 s, 1.3 GB | 7.7 s, 1.3 GB | 11 s, 1.3 GB |
+| Just under 10,000,000 pairs, the default limit | 0.6 s, 1.4 GB | 2.8 s, 1.9 GB | 3.5 s, 1.8 GB |
+| 64 stores on each of 524,288 paths, with `--max-records 34000000` | 0.7 s, 1.4 GB | 7.5 s, 3.1 GB | 10 s, 2.8 GB |
+| A different writer for every byte, so that none is counted | 1.8 s, 1.4 GB | 2.8 s, 1.7 GB | 2.8 s, 1.7 GB |
+
+Each pair that it adds takes about 50 bytes, so the default limit allows 0.5 GB on top of the run's own.
+Raising the limit until the last row is counted takes a minute and 14.5 GB. Showing one of its pairs
+takes little memory, however much of a buffer it covers: `--top 64` on the first row takes 3.4 seconds
+and 1.35 GB, and `--top 512` on a loop of 512 stores of 1 byte takes 15 seconds and 1.35 GB.

@@ -19,6 +19,9 @@ fn expect_report(name: Str, max_steps: Int, options: Str = "") {
   })
 }
 
+// This is the one in README.md. 4 bytes are dead, and 2 are silent.
+test "score.asm" with scenarios { expect_report("score", 100) }
+
 // 60 * 2,304 bytes are dead, and 59 * 768 and 59 * 16 are silent.
 test "frames.asm" with scenarios { expect_report("frames", 250_000) }
 
