@@ -323,59 +323,41 @@ their own pairs count for this, before any grouping. The exit code stays, and th
 
 ## Cost
 
-Each byte has a 32-bit shadow: 31 bits for its last writer, which is one store on one call path, and
-one for whether its value has been read. A call path reserves a writer for every store in its function,
-whether or not that store runs, and a run faults if it would reserve 2^31 of them.
+Buffers take five times their size, since each byte has a 32-bit shadow. That holds whether the byte has
+been read, and its last **writer**, which is one store on one call path. A path reserves a writer for
+every store in its function, whether or not that store runs. A run that would reserve 2^31 of them
+faults with "too many call paths".
 
-The rest of a run's memory grows with its **records**. It makes one:
+The rest of a run's memory grows with its **records**, at about 60 to 200 bytes each. It makes one:
 
 - the first time that a `call` line is run on a call path, even if the call folds back as recursion;
 - the first time that a pair wastes a byte in a page, counting 512-byte pages from a buffer's start.
 
 The run stops just after the instruction that takes it past `--max-records`. That instruction is
-counted and has its whole effect, which can be up to 8 records.
+counted and has its whole effect, which can be up to 8 records. **For the default limit, allow about 2 GB
+besides the buffers.** Grouping can add 0.4 GB to that, and `--unread` 0.7 GB. A large `--top` takes more,
+for the entries that it shows.
 
-**The default limit can take about 2 GB, or 3.3 GB with all 256 MiB of buffers.** These peaks were
-measured at 10,000,000 records, with the report. A large `--top` takes more, for the pairs that it shows.
-So do very many buffers, since an entry lists each that it touched: 524,288 of them took 4.3 GB.
+These whole runs, with their reports, were measured on one server. It runs about 300 million instructions
+a second, or 30 million if they store at random all over memory.
 
-| The records | Memory |
-|-|-|
-| All calls | 0.6 GB |
-| Two calls to each pair, as when forty functions each call the next twice | 1.0 GB |
-| All different pairs | 1.9 GB |
-| Nearly all different pairs, after filling 256 MiB of buffers | 3.3 GB |
+| The run | Time | Memory |
+|-|-|-|
+| All 256 MiB are filled twice | 1 s | 1.5 GB |
+| So too by a loop that's unrolled into 64 stores, with `--max-records 34000000` | 6 s | 6.1 GB |
+| All 256 MiB are filled a byte at a time, with `--unread` | 6 s | 1.3 GB |
+| Forty functions that each call the next twice reach the default limit | 2 s | 1.0 GB |
+| So too with `--by functions` | 4 s | 1.1 GB |
+| Ten million different pairs reach the default limit, with 256 MiB of buffers | 4 s | 3.2 GB |
 
-On a modest server it runs 100 to 250 million instructions a second, and about 13 million if it stores
-at random all over memory. Filling all 256 MiB twice takes about 5 seconds and 1.4 GB, or 14 seconds
-and 6 GB if the loop is unrolled into 64 stores, since each makes its own pair. That needs
-`--max-records 34000000`. The first time that a path makes a call, the whole path is searched for
-recursion, so a chain of 60,000 different functions takes 4 seconds.
+Three kinds of program cost more than you might expect:
 
-**Grouping** is done after the run, even one that a signal stopped. These are whole runs at the default
-limit, with the report, on a faster machine than the times above:
-
-| The program | Not grouped | `--by calls` | `--by functions` | The slowest `--depth` tried |
-|-|-|-|-|-|
-| Forty functions that each call the next twice | 2.2 s, 1.0 GB | 2.8 s, 1.2 GB | 3.3 s, 1.1 GB | 4.5 s, 1.4 GB |
-| A chain of 60,000 that each overwrite one cell | 2.7 s, 0.06 GB | 2.7 s, 0.06 GB | 2.7 s, 0.07 GB | 2.7 s, 0.07 GB |
-
-Ten million different pairs, each its own group, take 2.2 GB, or 3.5 GB with all 256 MiB of buffers.
-Millions of long paths are the slowest to group: putting the forty functions at the end of a chain of
-500 takes 7 seconds, or 16 with `--by functions` or `--depth 512`.
-
-**`--unread`** searches the shadow after the run. These are whole runs with 256 MiB of buffers, with the
-report, on that faster machine. All but the third leave every byte unread.
-
-| The program | Without it | `--unread` | `--unread --by calls` |
-|-|-|-|-|
-| A loop unrolled into 64 stores of 8 bytes | 0.5 s, 1.3 GB | 2.6 s, 1.3 GB | 2.7 s, 1.3 GB |
-| A loop unrolled into 64 stores of 1 byte | 2.0 s, 1.3 GB | 7.7 s, 1.3 GB | 11 s, 1.3 GB |
-| Just under 10,000,000 pairs, the default limit | 0.6 s, 1.4 GB | 2.8 s, 1.9 GB | 3.5 s, 1.8 GB |
-| 64 stores on each of 524,288 paths, with `--max-records 34000000` | 0.7 s, 1.4 GB | 7.5 s, 3.1 GB | 10 s, 2.8 GB |
-| A different writer for every byte, so that none is counted | 1.8 s, 1.4 GB | 2.8 s, 1.7 GB | 2.8 s, 1.7 GB |
-
-Each pair that it adds takes about 50 bytes, so the default limit allows 0.5 GB on top of the run's own.
-Raising the limit until the last row is counted takes a minute and 14.5 GB. Showing one of its pairs
-takes little memory, however much of a buffer it covers: `--top 64` on the first row takes 3.4 seconds
-and 1.35 GB, and `--top 512` on a loop of 512 stores of 1 byte takes 15 seconds and 1.35 GB.
+- **Depth and breadth multiply.** The first time that a path makes a call, the whole path is searched for
+  recursion. Nineteen functions that each call the next twice take 0.2 seconds or less alone, and about
+  108 at the end of a chain of 60,000, although that's well within the limit on records.
+- **Recursion from many lines makes many records, even when grouped,** since grouping is done after the
+  run. A function that pushes, calls itself from 12 lines and pops, seven deep, passes the default limit.
+  With `--max-records 100000000` it finishes in 2 seconds and 0.7 GB.
+- **Very many buffers take more memory, and make a very long report.** An entry lists every buffer that it
+  touched, and no option limits that. Storing to each of 524,288 buffers from 20 lines takes 4.3 GB, and
+  prints 523 MB.
