@@ -91,109 +91,62 @@ and its report are written in full, just as `--max-steps` would give them, and t
 that signal, so a shell shows 130 or 143. A second Ctrl-C ends it at once, though two within 0.2
 seconds count as one. A signal while the program's text is still being read ends it with no report.
 
-## What's proved, and what's tested
+## What's proved, and what's only tested
 
-The proofs take the machine's word for whether a run finished, faulted or was stopped. That it tells
-those apart rightly is only tested. So is the printing of every count below.
+`stet prove --thorough` checks the proofs, and `stet test --thorough --scripts` runs the tests, some of
+which need Python 3. `stet prove --list-claims` lists exactly what's proved.
 
-**Proved of any one instruction,** in any program that the assembler accepts:
+**These are proved of each load and store:**
 
-- A store or a push makes one store, by the writer for its own line and call path. A load or a pop
-  makes one load, and no other instruction touches memory.
-- A call adds its line to the path, or folds back to where the path has that line. Its return comes
-  back to the path that it left, and nothing else changes the path.
-- A call marks its own line if it folds back, and nothing else marks or unmarks a line. If a path showed
-  the innermost open calls from its last marked line on, it still does, and so does the path that a call
-  from it enters.
-- A jump goes to its target, and a branch to its target or the next instruction. Apart from a call, a
-  return and a halt, any other goes on to the next.
-- It faults only for a bad access, division by zero, too many nested calls, or a call whose path would
-  be past the 2^32nd or has no writers left to reserve (see Cost). Then it changes nothing.
-- A call makes one record the first time that its path makes it, and none after that. It adds at most
-  one path. No other instruction makes a record of a call, and none makes more than 8 records.
-
-**Proved of any one load or store:**
-
-- It succeeds exactly if it's wholly inside a buffer or a device. It reads or writes its own bytes, and
-  leaves the rest of memory and of the shadow alone.
-- If it's less than 2^42 bytes from the start of a buffer or device, it's inside that one or it fails.
 - A byte that has been read since its last store isn't called dead by the next.
 - A byte that's stored in a buffer and overwritten unread is counted as dead or silent, and not both.
-- A store that changes memory is never called silent.
-- A write to a device register changes neither the shadow nor any count of waste.
-- Each wasted byte adds one to the pair made of its last writer and the new one, in its own page, and
-  is marked as affected. Nothing else is charged or marked.
+- A store that changes memory is never called silent, and a write to a device is never called waste.
+- Each wasted byte is charged to the pair of its last store and the new one. Nothing else is charged.
+- An access succeeds exactly if it's wholly inside a buffer or a device, and touches only its own bytes.
+  If it's less than 2^42 bytes from the start of one, it's inside that one or it fails.
 
-**Proved of every run:**
+**These are proved of each instruction,** in any program that the assembler accepts:
 
-- It starts at `main`, and memory has the assembled program's buffers and devices, at their sizes.
-- No two buffers or devices overlap, and no byte of a device is ever marked as waste.
-- Dead and silent bytes together are at most the bytes stored in buffers.
-- No two stores share a writer, whether they differ in line or in path, and no path is recorded twice.
-  The path and line that the report looks up for a writer are those that it was given for. No more
-  writers are reserved than the paths' functions have stores.
-- The ranking has each pair once, with all its bytes and the worst first, and adds up to the totals.
-- It starts with no records. A pair has at most one for a page, and only if it's charged a byte there.
-- The machine runs no instruction once it's past the limit on records that it's given. Until then it
-  counts off all those that it's asked to run, unless it says that the program finished or faulted.
-- Under `--max-records N`, its lists and maps of paths, pairs and returns hold at most 2N + 65,553
-  items. Its buffers and their shadow never grow, and it prints at most a byte for each instruction.
-- Running instructions can't crash the profiler, unless a count passes 2^63 or the computer runs out of
-  memory (see Cost).
+- A store or a push makes one store, for its own line and call path. A load or a pop makes one load, and
+  nothing else touches memory. Only a jump, a branch, a call, a return or a halt changes what runs next.
+- A call adds its line to the path, or folds back and marks that line, and its return restores the path.
+  From its last mark on, a path still shows the innermost calls that are really open.
+- It faults only for a bad access, division by zero, too many nested calls or too many call paths, and
+  then it changes nothing. It makes at most 8 records.
 
-**Proved of groups.** Shortening the paths, which decides what matches, is only tested.
+**These are proved of every run:**
 
-- Every pair is in exactly one group, with the pairs of its kind that match it on both sides. A group
-  has all their bytes, the worst is first, and the groups add up to the dead and the silent total.
-- Two lists of steps match at depth N exactly if their last N steps are the same. A shorter list matches
-  only one that's the same in full.
-
-**Proved of `--unread`,** given the shadow that a run leaves:
-
-- No bytes are counted, and the report is given the reason, exactly if the run is reported as stopped or
-  faulted, or they'd add more pairs than the limit. The search never holds more counts than that limit.
-- Otherwise a byte is counted exactly if its last store wasn't silent, and nothing has read it since. It's
-  counted once, for that store. A byte that no store wrote isn't counted, and nor is a device's.
+- Leaving out the stores to any one byte that are called dead or silent changes nothing that's read from it.
+  For all of memory at once, and for the bytes that `--unread` adds, that's only tested.
 - Dead, silent and unread bytes together are at most the bytes stored in buffers.
-- Every pair that's ranked without the option is ranked once with it, and has the same bytes. Each pair
-  that's added has `(end of run)` as its later path.
-- The pairs, and the groups, still add up to the totals.
+- The ranking has each pair once, with all its bytes and the worst first, and adds up to the totals. The
+  path and line that are looked up for a store are its own.
+- Each pair is in exactly one group, with the pairs of its kind that match it on both sides. The groups are
+  ranked and add up as pairs do. Shortening the paths, which decides what matches, is only tested.
+- `--unread` counts nothing exactly if the run is reported as stopped or faulted, or it would add more
+  pairs than its limit. Otherwise it counts just the bytes in buffers whose last store wasn't silent and
+  hasn't been read, once each. It only adds pairs, which end with `(end of run)`.
+- The machine runs no instruction once it's past its limit on records, and stops early only if it says
+  that the program finished or faulted. Under `--max-records N`, it holds at most 2N + 65,553 items for
+  paths, pairs and returns, and its buffers never grow.
+- Running instructions can't crash the profiler, unless a count passes 2^63 or the computer runs out of
+  memory.
 
-**Proved of one byte,** over any history of loads and stores: leaving out the stores to it that are
-called dead or silent changes nothing that's read from it. That this holds for all of memory at once, and
-for the bytes that `--unread` adds, is only tested, on generated accesses.
+**The rest is only tested:**
 
-**Only tested:**
+- Tests check that the assembler reads each instruction and declaration as it's written. That includes
+  telling a buffer from a device, which all that's proved about devices depends on.
+- They check preset data, arithmetic, which way a branch goes, the stack, the console and the loop that
+  runs one instruction after another. They check that the machine faults when it should, and says
+  rightly how a run ended.
+- They check all that's printed, including counts, paths and their marks, a group's lines, offsets,
+  pictures, the order of ties and the messages for faults.
+- They check the options, exit codes and signals, and that neither grouping nor `--unread` changes where
+  a run stops.
+- They check that damaged programs don't crash the assembler, the machine's setup or the report.
 
-- That the assembler accepts valid programs, finds `main`, and gives each instruction the operands,
-  target and line number that its text says. So too for each declaration's size and contents, and for
-  whether it's a buffer or a device, which all that's proved about devices depends on. That a name stands
-  for its own buffer's address.
-- Arithmetic, which way a branch goes, how `sp` moves, the console, and the loop that runs one
-  instruction after another and counts them.
-- That the command passes on what's printed as it goes, and carries on until the run passes
-  `--max-records`. That it then exits with 4, and its output is what `--max-steps` gives. Memory in
-  bytes is only measured, apart from that of showing unread bytes (below).
-- All that's said about signals (test/signals.py, which needs Python 3).
-- That a run starts with its preset data, that division by zero and too many nested calls do fault, and
-  that a fault's message gives the right cause, buffer and offset.
-- The order of pairs that tie, turning marked bytes into each buffer's counts, offsets and picture,
-  spelling out a path with its marks, and the rest of the report.
-- What `--by` drops, folds and marks, how `--depth` counts steps, and a group's lines, count of pairs and place
-  in a tie. That grouping changes nothing else in the output, or the exit code, and doesn't crash.
-- That the limit on unread pairs is `--max-records`, and that the report prints their counts, or the
-  reason that there are none. Their offsets, pictures and place in a tie, the memory that showing them
-  takes, and that `(end of run)` is grouped only with itself. That the option changes neither where a run
-  stops nor its exit code.
-- That damaged programs don't crash the assembler, the setting up of the machine, or the report. The
-  indexes and sums there are checked at run time, as is that the buffers fit in 256 MiB.
-
-Generated programs have loops, recursion, a stack, preset data, a device, faults and accesses of every
-width, some of which cross a page. The command's report on each, apart from the spacing of its columns,
-is compared with that of a plain profiler that shares no code with it (src/model.tests and
-src/model_report.tests). So are its grouped reports, those with `--unread`, the number of records, and
-the instruction at which a limit stops it. Printed paths are also compared with the calls that were really
-open, on generated calls and returns.
+Many tests compare the command's reports on generated programs with those of a plain profiler that shares
+no code with it (src/model.tests and src/model_report.tests). The figures in [Cost](#cost) are only measured.
 
 ## The machine
 
@@ -323,10 +276,10 @@ their own pairs count for this, before any grouping. The exit code stays, and th
 
 ## Cost
 
-Buffers take five times their size, since each byte has a 32-bit shadow. That holds whether the byte has
-been read, and its last **writer**, which is one store on one call path. A path reserves a writer for
-every store in its function, whether or not that store runs. A run that would reserve 2^31 of them
-faults with "too many call paths".
+Buffers take five times their size, since each byte has a 32-bit shadow. The shadow says whether the
+byte has been read, and names its last **writer**, which is one store on one call path. A path reserves a
+writer for every store in its function, whether or not that store runs. A run that would reserve 2^31 of
+them faults with "too many call paths".
 
 The rest of a run's memory grows with its **records**, at about 60 to 200 bytes each. It makes one:
 
