@@ -3,10 +3,8 @@ import unicode
 import ./cell { Cell, Waste }
 import ./entries { Entry, EntryKind, Groups, Pairs }
 import ./footprint { Footprint, Footprints, RangeCount }
-import ./ledger { Pair }
 import ./machine { Machine }
 import ./memory { BadAccess, Region }
-import ./ranking
 import ./short_paths { ShortPaths, Shortening }
 import ./sides
 import ./unread { Counts }
