@@ -73,7 +73,7 @@ There are larger programs in examples/. NOTES.md says how the close cases are de
 |-|-|
 | `PROGRAM` | The assembly file, or `-` for standard input |
 | `-n N`, `--top N` | Show the N most wasteful pairs, or groups (10) |
-| `--ranges N` | List up to N ranges of offsets for a buffer (4), and count the bytes in the rest. So too for a group's lines |
+| `--ranges N` | List up to N ranges of offsets for a buffer (4), and count the bytes in the rest. It also limits a group's lines |
 | `--by stores`, `--by calls`, `--by functions` | Group pairs by this much of their paths (`stores`, which is all of it). See [Groups](#groups) |
 | `--depth N` | Group pairs by the last N steps of their paths, where N is at least 1 |
 | `--unread` | Also count as dead the bytes that are still unread when the program finishes. See [Unread bytes](#unread-bytes) |
@@ -124,8 +124,8 @@ which need Python 3. `stet prove --list-claims` lists exactly what's proved.
 - Each pair is in exactly one group, with the pairs of its kind that match it on both sides. The groups are
   ranked and add up as pairs do. Shortening the paths, which decides what matches, is only tested.
 - `--unread` counts nothing exactly if the run is reported as stopped or faulted, or it would add more
-  pairs than its limit. Otherwise it counts just the bytes in buffers whose last store wasn't silent and
-  hasn't been read, once each. It only adds pairs, which end with `(end of run)`.
+  pairs than its limit. Otherwise it counts a buffer's byte, once, exactly if a store that wasn't silent
+  wrote it last and nothing has read it since. It only adds pairs, which end with `(end of run)`.
 - The machine runs no instruction once it's past its limit on records, and stops early only if it says
   that the program finished or faulted. Under `--max-records N`, it holds at most 2N + 65,553 items for
   paths, pairs and returns, and its buffers never grow.
@@ -149,14 +149,6 @@ Many tests compare the command's reports on generated programs with those of a p
 no code with it (src/model.tests and src/model_report.tests). The figures in [Cost](#cost) are only measured.
 
 ## The machine
-
-    buffer cell 4
-    func main
-        store4 [cell], 0    ; dead
-        store4 [cell], 7
-        load4 r1, [cell]
-        store4 [cell], r1   ; silent
-        ret
 
 The registers `r0` to `r15` and `sp` have 64 bits and start at 0. Memory is little-endian, and needs
 no alignment. A run starts at `main`, and ends when that returns or at `halt`.
@@ -279,7 +271,7 @@ their own pairs count for this, before any grouping. The exit code stays, and th
 Buffers take five times their size, since each byte has a 32-bit shadow. The shadow says whether the
 byte has been read, and names its last **writer**, which is one store on one call path. A path reserves a
 writer for every store in its function, whether or not that store runs. A run that would reserve 2^31 of
-them faults with "too many call paths".
+them, or take more than 2^32 paths, faults with "too many call paths".
 
 The rest of a run's memory grows with its **records**, at about 60 to 200 bytes each. It makes one:
 
@@ -297,10 +289,10 @@ a second, or 30 million if they store at random all over memory.
 | The run | Time | Memory |
 |-|-|-|
 | All 256 MiB are filled twice | 1 s | 1.5 GB |
-| So too by a loop that's unrolled into 64 stores, with `--max-records 34000000` | 6 s | 6.1 GB |
+| A loop that's unrolled into 64 stores does the same, with `--max-records 34000000` | 6 s | 6.1 GB |
 | All 256 MiB are filled a byte at a time, with `--unread` | 6 s | 1.3 GB |
 | Forty functions that each call the next twice reach the default limit | 2 s | 1.0 GB |
-| So too with `--by functions` | 4 s | 1.1 GB |
+| The same run is grouped with `--by functions` | 4 s | 1.1 GB |
 | Ten million different pairs reach the default limit, with 256 MiB of buffers | 4 s | 3.2 GB |
 
 Three kinds of program cost more than you might expect:
